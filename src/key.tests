@@ -1,0 +1,45 @@
+import ./helpers { precision_of }
+
+fn key_of(precision: Str, words: Str = "") -> Key {
+  Key { precision: precision_of(precision), unit: words }
+}
+
+fn refusal(text: Str) -> Text {
+  _ = read(text) catch e { return e.message }
+  "accepted"
+}
+
+test "the example sets the precision, however many zeros it's written with" {
+  expect read("12 | 5 = 125") == key_of("1")
+  expect read("12|5 means 12.50.") == key_of("0.1")
+  expect read("12 | 5 represents 12500") == key_of("100")
+  expect read("0 | 5 = 0.05") == key_of("0.01")
+  expect read("10 | 0 = 10") == key_of("0.1")
+}
+
+test "the words around the price are its unit" {
+  expect read("4 | 5 = GH₵4.50  per kg") == key_of("0.1", "GH₵ per kg")
+  expect read("2 | 4 | 5 = 42 and 45 cedis") == key_of("1", "cedis")
+  expect read("2 | 4 | 5 = GHS 42 and GHS 45 a tin") == key_of("1", "GHS a tin")
+}
+
+test "the left leaf of a back-to-back key follows the stem" {
+  expect read("2 | 4 | 5 = 4.2 and 4.5") == key_of("0.1")
+  expect refusal("2 | 4 | 5 = 2.4 and 4.5") == "stem 4 with leaf 2 can't mean 2.4"
+}
+
+test "a key that doesn't settle the precision or the unit is refused" {
+  expect refusal("0 | 0 = 0") == "a key of 0 | 0 doesn't say what a leaf is worth"
+  expect refusal("4 | 5 = 90") == "stem 4 with leaf 5 can't mean 90"
+  expect refusal("2 | 4 | 5 = 42 and 4.5").contains("need the same precision")
+  expect refusal("2 | 4 | 5 = 42 cedis and 45 pesewas").contains("two units")
+}
+
+test "part of a number is never taken for a unit" {
+  meaning = each(".5", "-5", "5 000", "5,000", "0,5")
+  expect refusal("0 | 5 = {meaning}") == "`{meaning}` {price.refusal}"
+}
+
+test "a malformed key is shown the form" {
+  expect refusal(each("", "4 | 5", "45 = 45", "4 | 55 = 455", "4 | 5 =", "2 | 4 | 5 = 42")) == form
+}

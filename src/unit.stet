@@ -1,0 +1,21 @@
+// The words that say what a price is counted in, such as "cedis per kg".
+import unicode
+
+const cedi_spellings: List<Text> = ["cedi", "cedis", "ghs", "gh₵", "gh¢", "₵"]
+
+// Returns a unit's words, in a form that ignores case and how the cedi is written.
+fn words(unit: Str) -> List<Text> {
+  unicode.name_key(unit).words().map(word => if cedi_spellings.has(word) { "cedis" } else { word })
+}
+
+pub fn is_same(a: Str, b: Str) -> Bool { words(a) == words(b) }
+
+// Returns the unit that says more, if the other is only its beginning.
+pub fn fuller(a: Str, b: Str) -> Text? {
+  if words(b).starts_with(words(a)) { return b }
+  if words(a).starts_with(words(b)) { return a }
+  none
+}
+
+expect is_same("GH₵ per kg", "Cedis  per KG")
+expect not is_same("cedis", each("pesewas", "cedis per kg", ""))
