@@ -1,0 +1,49 @@
+// Recovers the prices from a plot.
+import ./findings { Findings }
+import ./price { Precision, Price }
+import ./sheet { Row }
+import ./survey { Market, Survey }
+
+// Adds all that's wrong with the plot to `findings`. Each market's prices come back in order.
+pub fn read(text: Str, edit findings: Findings) -> Survey? {
+  // No price is taken from a plot that has an error.
+  claim if result is not none { not findings.has_errors() }
+
+  plot = sheet.read(text, edit findings)
+  key = try plot.key
+  var markets = List<Market>()
+  for side, name in plot.names {
+    prices = recover(plot.rows, side, key.precision, edit findings)
+    markets.push(Market { name, prices: prices.sorted() })
+  }
+
+  if findings.has_errors() { return none }
+  Survey { title: plot.title, unit: key.unit, precision: key.precision, markets, notes: plot.notes }
+}
+
+// Returns the prices on one side of the rows.
+fn recover(rows: [Row], side: Int, precision: Precision, edit findings: Findings) -> List<Price> {
+  var prices = List<Price>()
+  for row in rows {
+    match row_prices(row, side, precision) {
+      some(found) => prices.extend(found)
+      none => findings.add_error(row.line, "this row's prices would have more than 11 digits")
+    }
+  }
+
+  prices
+}
+
+// Returns none if the prices are too large.
+fn row_prices(row: Row, side: Int, precision: Precision) -> List<Price>? {
+  // Each leaf is one price: the stem's digits, then the leaf, scaled as the key says.
+  claim if result is some(prices) {
+    prices.size == row.leaves[side].size and every at, leaf in row.leaves[side] {
+      prices[at].units == (row.stem * 10 + leaf) * precision.step
+    }
+  }
+
+  var found = List<Price>()
+  for leaf in row.leaves[side] { found.push(try precision.price(row.stem, leaf)) }
+  found
+}

@@ -1,0 +1,111 @@
+// A plot as it's written, line by line. The reader module works out what it means.
+import ./findings { Findings, Mistake }
+import ./key { Key }
+import ./leaves
+import ./price { Digit }
+import ./survey
+
+// `leaves` has a list for each market, nearest the stem first.
+pub data Row { line: Int, stem: Size, leaves: List<List<Digit>> }
+
+pub data Sheet {
+  title: Text = "",
+  key: Key? = none,
+  notes: List<Text> = [],
+  names: List<Text> = [],  // The first line with a bar decides whether there are one or two.
+  rows: List<Row> = [],
+  settings_seen: List<Setting> = [],
+}
+
+// The lines of the form "Name: value".
+pub type Setting = title | key | note
+
+// Reads every line that it can, and adds a finding for each of the others.
+pub fn read(text: Str, edit findings: Findings) -> Sheet {
+  var sheet = Sheet {}
+  for index, line in text.lines() {
+    sheet.read_line(index + 1, survey.tidy(line.replace("\u{a0}", " "))) catch mistake {
+      findings.add_error(index + 1, mistake.message)
+    }
+  }
+
+  if not sheet.settings_seen.has(:key) {
+    findings.add_error(none, "there's no key, such as `Key: 4 | 5 = 4.5 cedis`")
+  }
+
+  sheet
+}
+
+fn Sheet.read_line(edit self, line: Int, text: Str) {
+  if text.is_empty() or text.starts_with("#") { return }
+  if text.char_list().any(character => character.is_unsafe_to_print()) {
+    fail Mistake { message: "this line has a control character in it" }
+  }
+
+  if text.cut(':') is (name, some(value))
+      and Setting.from_name(name.trim().lower_ascii()) is some(setting) {
+    @read_setting(setting, value.trim())
+  } else if text.has('|') {
+    @read_columns(line, text)
+  } else {
+    fail Mistake { message: "expected a row such as `4 | 0 2 5`, or a line such as `Key: …`" }
+  }
+}
+
+fn Sheet.read_setting(edit self, setting: Setting, value: Str) {
+  if setting != :note and @settings_seen.has(setting) {
+    fail Mistake { message: "this is a second {setting.name}: give each plot its own file" }
+  }
+
+  _ = @settings_seen.push_unique(setting)
+  match setting {
+    :title => @title = value
+    :key => @key = key.read(value)
+    :note => @notes.push(value)
+  }
+}
+
+fn Sheet.read_columns(edit self, line: Int, text: Str) {
+  var cells = text.split('|').map(cell => cell.trim())
+  if cells.size > 3 {
+    fail Mistake { message: "a row has one bar, or two if it's back to back" }
+  }
+
+  center = cells.remove(cells.size - 2).lower_ascii()
+
+  if @names.is_empty() {
+    @names = if cells.size == 1 { [survey.unnamed] } else { ["Left", "Right"] }
+    if center is "" | "stem" { return @read_heading(center, cells) }
+  }
+
+  if cells.size != @names.size {
+    fail Mistake { message: "every row of this plot needs {@names.size.with_noun("bar", "bars")}" }
+  }
+
+  @read_row(line, center, cells)
+}
+
+fn Sheet.read_heading(edit self, center: Str, cells: [Str]) {
+  for at, cell in cells {
+    is_caption = center == "stem" and cell.lower_ascii() is "leaf" | "leaves"
+    if not cell.is_empty() and not is_caption { @names[at] = survey.read_name(cell) }
+  }
+
+  if @names is [left, right] and survey.name_key(left) == survey.name_key(right) {
+    fail Mistake { message: "both markets are called {left}" }
+  }
+}
+
+fn Sheet.read_row(edit self, line: Int, center: Str, cells: [Str]) {
+  stem = read_stem(center) else fail Mistake { message: "expected a stem, but found `{center}`" }
+  var row = Row { line, stem, leaves: [] }
+  for at, side in leaves.sides(cells.size) {
+    digits = leaves.read(cells[at], side)
+      else fail Mistake { message: "leaves are single digits, but found `{cells[at]}`" }
+    row.leaves.push(digits)
+  }
+
+  @rows.push(row)
+}
+
+fn read_stem(digits: Str) -> Size? { Size.of(try digits.to_u64()) }

@@ -1,0 +1,40 @@
+// What a plot records, apart from how it's drawn.
+import unicode
+import ./findings { Mistake }
+import ./price { Precision, Price }
+
+// A price appears once for each time that it was quoted.
+pub data Market { name: Text, prices: List<Price> }
+
+pub data Survey {
+  title: Text = "",
+  unit: Text = "",
+  precision: Precision,
+  markets: List<Market>,
+  notes: List<Text> = [],
+}
+
+// The name of the only market, where none is given.
+pub const unnamed = "Unnamed"
+
+pub fn Survey.is_empty(self) -> Bool { @markets.all(market => market.prices.is_empty()) }
+
+// Leaves a single space between words, and none around them.
+pub fn tidy(text: Str) -> Text { text.words().list().join(" ") }
+
+// Two names mean the same market if they have the same key.
+pub fn name_key(name: Str) -> Text { unicode.name_key(tidy(name)) }
+
+// Refuses a name that a plot's heading couldn't tell from leaves, a comment or a setting.
+pub fn read_name(text: Str) -> Text {
+  name = tidy(text)
+  characters = name.char_list()
+  if not characters.any(character => unicode.is_letter(character))
+      or characters.any(
+        character => character is '|' | ':' | '#' or character.is_unsafe_to_print()
+      ) {
+    fail Mistake { message: "`{name}` can't name a market: that takes a letter, and no |, : or #" }
+  }
+
+  name
+}
