@@ -17,7 +17,8 @@ pub data Survey {
 // The name of the only market, where none is given.
 pub const unnamed = "Unnamed"
 
-pub fn Survey.is_empty(self) -> Bool { @markets.all(market => market.prices.is_empty()) }
+// The number of quotes.
+pub fn Survey.size(self) -> Int { @markets.sum(market => market.prices.size) }
 
 // Leaves a single space between words, and none around them.
 pub fn tidy(text: Str) -> Text { text.words().list().join(" ") }
