@@ -14,7 +14,9 @@ pub fn Findings.add_error(edit self, line: Int?, message: Str) {
   @all.push(Finding { line, message })
 }
 
-pub fn Findings.has_errors(self) -> Bool { not @all.is_empty() }
+pub fn Findings.error_count(self) -> Int { @all.size }
+
+pub fn Findings.has_errors(self) -> Bool { @error_count() > 0 }
 
 // Returns a line for each finding, in the order of the input.
 pub fn Findings.describe(self, source: Str) -> List<Text> {

@@ -1,5 +1,6 @@
 // Recovers the prices from a plot.
 import ./findings { Findings }
+import ./placement
 import ./price { Precision, Price }
 import ./sheet { Row }
 import ./survey { Market, Survey }
@@ -10,6 +11,7 @@ pub fn read(text: Str, edit findings: Findings) -> Survey? {
   claim if result is not none { not findings.has_errors() }
 
   plot = sheet.read(text, edit findings)
+  placement.check_rows(plot.rows, edit findings)
   key = try plot.key
   var markets = List<Market>()
   for side, name in plot.names {

@@ -79,3 +79,47 @@ test "a stem can be too large" {
   expect findings_for("10000000000 | 0")
     == ["p:1: error: this row's prices would have more than 11 digits"]
 }
+
+fn wrong_row(line: Int, leaf: Str, range: Str) -> Text {
+  "p:{line}: error: the {leaf} is on the wrong row: this one holds leaves {range}"
+}
+
+test "halves are read and checked in each notation" {
+  (low, high) = each(("L", "H"), ("l", "h"), ("*", "."), ("", "*"), (" -", " +"), ("", ""))
+  expect markets_in("3{high} | 9\n4{low} | 0 4\n4{high} | 5\n5{low} | 1")
+    == [market_of("Unnamed", "39 40 44 45 51")]
+  expect findings_for("| 3{high} | 9\n5 0 | 4{low} | 0\n| 4{high} | 4 5\n| 5{low} | 1") == [
+    wrong_row(2, "5 on the left", "0 to 4 of stem 4"),
+    wrong_row(3, "4 on the right", "5 to 9 of stem 4"),
+  ]
+}
+
+test "in fifths, each digit is accepted on just one row" {
+  labels = each("4* 4t 4f 4s 4.", "4* t f s 4.", "4 4 4 4 4").words().list()
+  (row, leaf) = (each(0..5), each(0..10))
+  text = List.filled_by(5, at => "{labels[at]} | " + if at == row { "{leaf}" } else { "" })
+  if ["01", "23", "45", "67", "89"][row].contains("{leaf}") {
+    expect markets_in(text.join("\n")) == [market_of("Unnamed", "4{leaf}")]
+  } else {
+    expect findings_for(text.join("\n"))
+      == [wrong_row(row + 1, "{leaf} on the right", "{row * 2} to {row * 2 + 1} of stem 4")]
+  }
+}
+
+test "a short unmarked plot may be part of a split into fifths" {
+  expect findings_for(each("4 | 6\n4 | 8\n5 | 0\n5 | 3", "4 | 2\n4 | 4\n4 | 7")) == []
+}
+
+test "unmarked rows have to show how they're split" {
+  expect findings_for("3 | 1\n4 | 1\n4 | 7\n5 | 2\n6 | 2") is [finding]
+    and finding.starts_with("p:3: error: stem 4 is repeated, but")
+}
+
+test "rows go upward, in one notation" {
+  expect findings_for("5 | 1\n4 | 1") == ["p:2: error: row `4` can't follow row `5`"]
+  expect findings_for("4H | 5\n4H | 6") == ["p:2: error: row `4H` can't follow row `4H`"]
+  expect findings_for("4L | 1\n4. | 6")
+    == ["p:2: error: row `4.` isn't marked like the rows above it"]
+  expect findings_for("t | 2\n4x | 1")
+    == ["p:1: error: expected a stem, but found `t`", "p:2: error: expected a stem, but found `4x`"]
+}

@@ -3,10 +3,15 @@ import ./findings { Findings, Mistake }
 import ./key { Key }
 import ./leaves
 import ./price { Digit }
+import ./split
 import ./survey
 
+const decimal_digits = ascii_set("0123456789")
+
 // `leaves` has a list for each market, nearest the stem first.
-pub data Row { line: Int, stem: Size, leaves: List<List<Digit>> }
+pub data Row { line: Int, stem: Size, mark: Text, leaves: List<List<Digit>> }
+
+pub fn Row.label(self) -> Text { "`{@stem}{@mark}`" }
 
 pub data Sheet {
   title: Text = "",
@@ -71,11 +76,11 @@ fn Sheet.read_columns(edit self, line: Int, text: Str) {
     fail Mistake { message: "a row has one bar, or two if it's back to back" }
   }
 
-  center = cells.remove(cells.size - 2).lower_ascii()
+  center = cells.remove(cells.size - 2)
 
   if @names.is_empty() {
     @names = if cells.size == 1 { [survey.unnamed] } else { ["Left", "Right"] }
-    if center is "" | "stem" { return @read_heading(center, cells) }
+    if center.lower_ascii() is "" | "stem" { return @read_heading(center, cells) }
   }
 
   if cells.size != @names.size {
@@ -87,7 +92,7 @@ fn Sheet.read_columns(edit self, line: Int, text: Str) {
 
 fn Sheet.read_heading(edit self, center: Str, cells: [Str]) {
   for at, cell in cells {
-    is_caption = center == "stem" and cell.lower_ascii() is "leaf" | "leaves"
+    is_caption = not center.is_empty() and cell.lower_ascii() is "leaf" | "leaves"
     if not cell.is_empty() and not is_caption { @names[at] = survey.read_name(cell) }
   }
 
@@ -97,8 +102,9 @@ fn Sheet.read_heading(edit self, center: Str, cells: [Str]) {
 }
 
 fn Sheet.read_row(edit self, line: Int, center: Str, cells: [Str]) {
-  stem = read_stem(center) else fail Mistake { message: "expected a stem, but found `{center}`" }
-  var row = Row { line, stem, leaves: [] }
+  (stem, mark) = @read_label(center)
+    else fail Mistake { message: "expected a stem, but found `{center}`" }
+  var row = Row { line, stem, mark, leaves: [] }
   for at, side in leaves.sides(cells.size) {
     digits = leaves.read(cells[at], side)
       else fail Mistake { message: "leaves are single digits, but found `{cells[at]}`" }
@@ -108,4 +114,11 @@ fn Sheet.read_row(edit self, line: Int, center: Str, cells: [Str]) {
   @rows.push(row)
 }
 
-fn read_stem(digits: Str) -> Size? { Size.of(try digits.to_u64()) }
+// Reads a stem and its mark, such as "4*". A mark by itself continues the stem above it.
+fn Sheet.read_label(self, label: Str) -> (Size, Text)? {
+  digit_count = label.bytes.skip(0, decimal_digits)
+  mark = label[digit_count..].trim()
+  if label.is_empty() or not split.is_mark(mark) { return none }
+  if digit_count == 0 { return ((try @rows.last()).stem, mark) }
+  (try Size.of(try label[..digit_count].to_u64()), mark)
+}
