@@ -1,4 +1,5 @@
 // Recovers the prices from a plot.
+import ./extremes
 import ./findings { Findings }
 import ./placement
 import ./price { Precision, Price }
@@ -13,10 +14,12 @@ pub fn read(text: Str, edit findings: Findings) -> Survey? {
   plot = sheet.read(text, edit findings)
   placement.check_rows(plot.rows, edit findings)
   key = try plot.key
+  lists = extremes.with_sides(plot.extremes, plot.names.size, edit findings)
   var markets = List<Market>()
   for side, name in plot.names {
-    prices = recover(plot.rows, side, key.precision, edit findings)
-    markets.push(Market { name, prices: prices.sorted() })
+    on_rows = recover(plot.rows, side, key.precision, edit findings)
+    listed = extremes.recover(lists, side, on_rows, key.precision, edit findings)
+    markets.push(Market { name, prices: (on_rows + listed).sorted() })
   }
 
   if findings.has_errors() { return none }

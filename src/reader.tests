@@ -123,3 +123,26 @@ test "rows go upward, in one notation" {
   expect findings_for("t | 2\n4x | 1")
     == ["p:1: error: expected a stem, but found `t`", "p:2: error: expected a stem, but found `4x`"]
 }
+
+test "extremes join their own market's prices" {
+  expect markets_in("2 | LO |\n1 | 4 | 5\n| hi | 120, 120 95")
+    == [market_of("Left", "2 41"), market_of("Right", "45 95 120 120")]
+  expect markets_in("Low: 2\n| Ho\n4 | 5\nHI: 95, 120") == [market_of("Ho", "2 45 95 120")]
+  expect markets_in("HI: 95") == [market_of("Unnamed", "95")]
+}
+
+test "an extreme has to lie beyond its market's rows" {
+  expect findings_for("LO | 50\n4 | 5 8\nHI | 12 48") == [
+    "p:1: error: LO price 50 is above this market's 45",
+    "p:3: error: HI price 12 is below this market's 48",
+  ]
+  expect findings_for("LO | 50\nHI | 12") == ["p:2: error: HI price 12 is below this market's 50"]
+}
+
+test "an extreme is never guessed at" {
+  expect findings_for("HI | 95.5")
+    == ["p:1: error: HI price 95.5 is finer than the key's steps of 1"]
+  expect findings_for("HI | 1,250") == ["p:1: error: `1,250` {price.refusal}"]
+  expect findings_for("1 | 4 | 5\nHI: 120")
+    == ["p:2: error: put these on their market's side, as in `95 | HI |`"]
+}

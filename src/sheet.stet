@@ -2,7 +2,7 @@
 import ./findings { Findings, Mistake }
 import ./key { Key }
 import ./leaves
-import ./price { Digit }
+import ./price { Digit, Price }
 import ./split
 import ./survey
 
@@ -13,12 +13,27 @@ pub data Row { line: Int, stem: Size, mark: Text, leaves: List<List<Digit>> }
 
 pub fn Row.label(self) -> Text { "`{@stem}{@mark}`" }
 
+pub table End | label: Str {
+  low         | "LO"
+  high        | "HI"
+}
+
+table end_named(word: Str) -> End? {
+  "lo" or "low"  => :low
+  "hi" or "high" => :high
+  else           => none
+}
+
+// A line of prices that are written in full, apart from the rows. It has a list for each market.
+pub data Extremes { line: Int, end: End, prices: List<List<Price>> }
+
 pub data Sheet {
   title: Text = "",
   key: Key? = none,
   notes: List<Text> = [],
   names: List<Text> = [],  // The first line with a bar decides whether there are one or two.
   rows: List<Row> = [],
+  extremes: List<Extremes> = [],
   settings_seen: List<Setting> = [],
 }
 
@@ -38,6 +53,7 @@ pub fn read(text: Str, edit findings: Findings) -> Sheet {
     findings.add_error(none, "there's no key, such as `Key: 4 | 5 = 4.5 cedis`")
   }
 
+  if sheet.names.is_empty() { sheet.names = [survey.unnamed] }
   sheet
 }
 
@@ -47,9 +63,12 @@ fn Sheet.read_line(edit self, line: Int, text: Str) {
     fail Mistake { message: "this line has a control character in it" }
   }
 
-  if text.cut(':') is (name, some(value))
-      and Setting.from_name(name.trim().lower_ascii()) is some(setting) {
+  (before_colon, after_colon) = text.cut(':')
+  name = before_colon.trim().lower_ascii()
+  if after_colon is some(value) and Setting.from_name(name) is some(setting) {
     @read_setting(setting, value.trim())
+  } else if after_colon is some(listed) and end_named(name) is some(end) {
+    @extremes.push(Extremes { line, end, prices: [read_prices(listed)] })
   } else if text.has('|') {
     @read_columns(line, text)
   } else {
@@ -87,7 +106,10 @@ fn Sheet.read_columns(edit self, line: Int, text: Str) {
     fail Mistake { message: "every row of this plot needs {@names.size.with_noun("bar", "bars")}" }
   }
 
-  @read_row(line, center, cells)
+  match end_named(center.lower_ascii()) {
+    some(end) => @extremes.push(Extremes { line, end, prices: cells.map(read_prices) })
+    none => @read_row(line, center, cells)
+  }
 }
 
 fn Sheet.read_heading(edit self, center: Str, cells: [Str]) {
@@ -121,4 +143,11 @@ fn Sheet.read_label(self, label: Str) -> (Size, Text)? {
   if label.is_empty() or not split.is_mark(mark) { return none }
   if digit_count == 0 { return ((try @rows.last()).stem, mark) }
   (try Size.of(try label[..digit_count].to_u64()), mark)
+}
+
+// A comma between prices needs a space after it, so that 1,250 isn't read as two of them.
+fn read_prices(cell: Str) -> List<Price> {
+  cell.words().map(word => {
+    price.parse(word.trim_suffix(",")) else fail Mistake { message: "`{word}` {price.refusal}" }
+  })
 }
