@@ -3,18 +3,25 @@
 // The failure of anything that reads a piece of one line.
 pub data Mistake { message: Text }
 
+// An error leaves a price in doubt. After a warning, the plot can still be read as it's written.
+pub type Severity = error | warning
+
 // A finding with no line is about the whole input.
-pub data Finding { line: Int?, message: Text }
+pub data Finding { line: Int?, severity: Severity, message: Text }
 
 pub type Findings { pub readonly all: List<Finding> }
 
 pub fn Findings.new() -> Findings { Findings { all: [] } }
 
 pub fn Findings.add_error(edit self, line: Int?, message: Str) {
-  @all.push(Finding { line, message })
+  @all.push(Finding { line, severity: :error, message })
 }
 
-pub fn Findings.error_count(self) -> Int { @all.size }
+pub fn Findings.add_warning(edit self, line: Int, message: Str) {
+  @all.push(Finding { line, severity: :warning, message })
+}
+
+pub fn Findings.error_count(self) -> Int { @all.count(finding => finding.severity == :error) }
 
 pub fn Findings.has_errors(self) -> Bool { @error_count() > 0 }
 
@@ -22,6 +29,6 @@ pub fn Findings.has_errors(self) -> Bool { @error_count() > 0 }
 pub fn Findings.describe(self, source: Str) -> List<Text> {
   @all.sorted_by(finding => finding.line else 0).map(finding => {
     place = if finding.line is some(line) { "{source}:{line}" } else { "{source}" }
-    "{place}: error: {finding.message}"
+    "{place}: {finding.severity.name}: {finding.message}"
   })
 }

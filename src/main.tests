@@ -49,3 +49,13 @@ test "a reader that goes away ends the tool with 141" with scenarios {
     expect process.wait_for_exit(1m) == 141
   })
 }
+
+test "a warning fails a check, but doesn't hold back the prices" with scenarios {
+  with_tool(() => {
+    input = "Key: 4 | 5 = 45\n4 | 8 0"
+    expect run_command("check -", input: input).exit_code == 1
+    listed = run_command("prices -", input: input)
+    expect listed.exit_code == 0 and listed.stdout == "market,price\nUnnamed,40\nUnnamed,48\n"
+    expect listed.stderr.starts_with("standard input:2: warning: ")
+  })
+}

@@ -1,6 +1,7 @@
 // Works out which leaves each row is meant to hold, and finds what's out of place.
 import ./findings { Findings }
 import ./leaves
+import ./price { Digit }
 import ./sheet { Row }
 import ./split { Split }
 
@@ -100,4 +101,28 @@ fn check_leaves(row: Row, way: Split, part: Int, edit findings: Findings) {
       )
     }
   }
+}
+
+// A leaf that breaks its row's order has often strayed from the row above or below.
+pub fn check_order(rows: [Row], edit findings: Findings) {
+  for row in rows {
+    for at, side in leaves.sides(row.leaves.size) {
+      (inner, outer) = first_drop(row.leaves[at]) else continue
+      findings.add_warning(
+        row.line,
+        "reading outward on the {side.name}, {outer} comes after {inner}: "
+          + "one of them may belong on another row",
+      )
+    }
+  }
+}
+
+fn first_drop(digits: [Digit]) -> (Digit, Digit)? {
+  claim (result is none) == digits.is_sorted()
+
+  for at in 1..digits.size {
+    if digits[at] < digits[at - 1] { return (digits[at - 1], digits[at]) }
+  }
+
+  none
 }

@@ -13,6 +13,7 @@ pub fn read(text: Str, edit findings: Findings) -> Survey? {
 
   plot = sheet.read(text, edit findings)
   placement.check_rows(plot.rows, edit findings)
+  if plot.is_sorted { placement.check_order(plot.rows, edit findings) }
   key = try plot.key
   lists = extremes.with_sides(plot.extremes, plot.names.size, edit findings)
   var markets = List<Market>()

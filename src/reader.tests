@@ -146,3 +146,16 @@ test "an extreme is never guessed at" {
   expect findings_for("1 | 4 | 5\nHI: 120")
     == ["p:2: error: put these on their market's side, as in `95 | HI |`"]
 }
+
+test "a leaf out of order gets a warning, unless the plot says that it's unsorted" {
+  rows = "3 1 | 4 | 5 8 0\n1 2 | 5 | 1 1"
+  advice = "one of them may belong on another row"
+  expect findings_for(rows) == [
+    "p:1: warning: reading outward on the right, 0 comes after 8: {advice}",
+    "p:2: warning: reading outward on the left, 1 comes after 2: {advice}",
+  ]
+  expect markets_in(rows)
+    == [market_of("Left", "41 43 51 52"), market_of("Right", "40 45 48 51 51")]
+  expect findings_for("{rows}\nOrder: unsorted") == []
+  expect findings_for("Order: any") == ["p:1: error: the order is either `sorted` or `unsorted`"]
+}

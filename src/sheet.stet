@@ -30,6 +30,7 @@ pub data Extremes { line: Int, end: End, prices: List<List<Price>> }
 pub data Sheet {
   title: Text = "",
   key: Key? = none,
+  is_sorted: Bool = true,  // whether the leaves are meant to grow away from the stem
   notes: List<Text> = [],
   names: List<Text> = [],  // The first line with a bar decides whether there are one or two.
   rows: List<Row> = [],
@@ -38,7 +39,7 @@ pub data Sheet {
 }
 
 // The lines of the form "Name: value".
-pub type Setting = title | key | note
+pub type Setting = title | key | order | note
 
 // Reads every line that it can, and adds a finding for each of the others.
 pub fn read(text: Str, edit findings: Findings) -> Sheet {
@@ -85,6 +86,11 @@ fn Sheet.read_setting(edit self, setting: Setting, value: Str) {
   match setting {
     :title => @title = value
     :key => @key = key.read(value)
+    :order => @is_sorted = match value.lower_ascii() {
+      "sorted" => true
+      "unsorted" => false
+      else => fail Mistake { message: "the order is either `sorted` or `unsorted`" }
+    }
     :note => @notes.push(value)
   }
 }
