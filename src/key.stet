@@ -12,6 +12,20 @@ const equals_signs: List<Text> = ["=", " means ", " represents "]
 const number_characters = ascii_set("0123456789.,")
 const form = "a key looks like `4 | 5 = 4.5 cedis` or `2 | 4 | 5 = 4.2 and 4.5 cedis`"
 
+// Writes what follows "Key:". The two sides get different leaves, to show which is which.
+pub fn Key.write(self, stem: Size, is_back_to_back: Bool) -> Text {
+  right = "{@example_price(stem, 5)} {@unit}"
+  if is_back_to_back {
+    "2 | {stem} | 5 = {@example_price(stem, 2)} and {right.trim_end()}"
+  } else {
+    "{stem} | 5 = {right.trim_end()}"
+  }
+}
+
+fn Key.example_price(self, stem: Size, leaf: Digit) -> Text {
+  @precision.show(@precision.price(stem, leaf) else panic("a price's stem can take any leaf"))
+}
+
 // Reads what follows "Key:".
 pub fn read(text: Str) -> Key {
   sign = equals_signs.first_where(sign => text.contains(sign)) else fail Mistake { message: form }

@@ -6,6 +6,9 @@ import ./price { Digit, Price }
 import ./split
 import ./survey
 
+// A line that stands for some empty rows.
+pub const gap = "..."
+
 const decimal_digits = ascii_set("0123456789")
 
 // `leaves` has a list for each market, nearest the stem first.
@@ -45,7 +48,7 @@ pub type Setting = title | key | order | note
 pub fn read(text: Str, edit findings: Findings) -> Sheet {
   var sheet = Sheet {}
   for index, line in text.lines() {
-    sheet.read_line(index + 1, survey.tidy(line.replace("\u{a0}", " "))) catch mistake {
+    sheet.read_line(index + 1, survey.tidy(line)) catch mistake {
       findings.add_error(index + 1, mistake.message)
     }
   }
@@ -59,7 +62,7 @@ pub fn read(text: Str, edit findings: Findings) -> Sheet {
 }
 
 fn Sheet.read_line(edit self, line: Int, text: Str) {
-  if text.is_empty() or text.starts_with("#") { return }
+  if text.is_empty() or text == gap or text.starts_with("#") { return }
   if text.char_list().any(character => character.is_unsafe_to_print()) {
     fail Mistake { message: "this line has a control character in it" }
   }

@@ -39,3 +39,10 @@ pub fn Notation.part_of(self, mark: Str) -> Int? {
 pub fn is_mark(mark: Str) -> Bool {
   notations.any(notation => notation.part_of(mark) is not none)
 }
+
+// The marks that plots are drawn with.
+pub fn usual_marks(split: Split) -> List<Text> {
+  usual =
+    notations.first_where(notation => notation.split == split) else panic("each split has one")
+  usual.marks
+}

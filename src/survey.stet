@@ -6,6 +6,8 @@ import ./price { Precision, Price }
 // A price appears once for each time that it was quoted.
 pub data Market { name: Text, prices: List<Price> }
 
+pub fn Market.sorted(self) -> Market { Market { name: @name, prices: @prices.sorted() } }
+
 pub data Survey {
   title: Text = "",
   unit: Text = "",
@@ -21,7 +23,7 @@ pub const unnamed = "Unnamed"
 pub fn Survey.size(self) -> Int { @markets.sum(market => market.prices.size) }
 
 // Leaves a single space between words, and none around them.
-pub fn tidy(text: Str) -> Text { text.words().list().join(" ") }
+pub fn tidy(text: Str) -> Text { text.replace("\u{a0}", " ").words().list().join(" ") }
 
 // Two names mean the same market if they have the same key.
 pub fn name_key(name: Str) -> Text { unicode.name_key(tidy(name)) }

@@ -1,0 +1,96 @@
+import ./helpers { market_of, survey_of }
+import ./split { Split }
+import ./survey { Market }
+
+fn drawn(quotes: Survey, wanted: Split? = none) -> Text {
+  draw(quotes, layout.arrange(quotes, wanted))
+}
+
+fn sample() -> Survey {
+  markets = [market_of("Tɛma", "0.2 3.8 4.1 4.3 4.3 4.9"), market_of("Wa", "4 4.4 5.5 5.6 5.8 19")]
+  Survey { ..survey_of("0.1", []), title: "Okra", unit: "cedis", markets, notes: ["It rained."] }
+}
+
+test "a back-to-back plot grows outward on both sides" {
+  expect drawn(sample()) == """
+    Title: Okra
+    Key: 2 | 3 | 5 = 3.2 and 3.5 cedis
+
+     Tɛma |    | Wa
+      0.2 | LO |
+        8 | 3H |
+    3 3 1 | 4L | 0 4
+        9 | 4H |
+          | 5L |
+          | 5H | 5 6 8
+          | HI | 19.0
+
+    Note: It rained.
+
+    """
+}
+
+test "one market is drawn on the right" {
+  expect drawn(survey_of("10", ["400 410 450"]))
+    == "Key: 4 | 5 = 450\n\n   | A\n4* | 0 1\n4t |\n4f | 5\n"
+}
+
+test "the whole range of prices takes a few lines" {
+  expect drawn(survey_of("0.000001", ["0 99999999999.999999"]))
+      .lines()[2..]
+      .map(line => line.trim())
+    == ["| A", "0 | 0", "...", "9999999999999999 | 9"]
+  expect drawn(survey_of("10000000000", ["90000000000"]), :whole).ends_with("0 | 9\n")
+}
+
+test "the check refuses a plot that loses, repeats, moves or rescales a price" {
+  quotes = survey_of("1", ["41 41", "45"])
+  expect reads_back("Key: 1|0 = 10\nA||B\n11|4|5", quotes)
+  wrong = each("A||B\n1|4|5", "A||B\n11|4|55", "A||B\n1|4|15", "B||A\n11|4|5", "A||B\n11|4L|5")
+  expect not reads_back("Key: 1|0 = 10\n{wrong}", quotes)
+  expect not reads_back("Key: 1|0 = 1\nA||B\n11|4|5", quotes)
+}
+
+// Mostly close together, so that there are repeats, split rows and extremes.
+type Steps = near(Near) | middling(u8) | far(u16)
+type Near = Int where 35 <= it <= 55
+type Power = Int where 0 <= it <= 12
+
+fn market_from(name: Str, quotes: [Steps], precision: Precision) -> Market {
+  prices = quotes.map(quote => {
+    steps: Int = match quote {
+      :near(n) => n
+      :middling(n) => n
+      :far(n) => n
+    }
+
+    precision.price(steps / 10, steps % 10) else panic("it's in range")
+  })
+
+  Market { name, prices: prices.sorted() }
+}
+
+test "whatever is drawn reads back the same" (
+  left: List<Steps>?,
+  first: Steps,
+  rest: List<Steps>,
+  power: Power,
+  wanted: Split?,
+) {
+  precision = Precision.all()[power]
+  var markets = [market_from("Wa", [first] + rest, precision)].list()
+  if left is some(steps) { markets.insert(0, market_from("Ho", steps, precision)) }
+  quotes = Survey { ..sample(), precision, markets }
+  var findings = Findings()
+  expect reader.read(drawn(quotes, wanted), edit findings) == quotes
+}
+
+test "a damaged plot is either refused with an error, or can be drawn again" {
+  var characters = drawn(sample()).char_list()
+  characters[each(0..characters.size)] = each('|', '\n', ' ', '0', '9', '.', ':', '*', '₵')
+  var findings = Findings()
+  match reader.read(characters.map(character => "{character}").join(""), edit findings) {
+    some(quotes) => expect reads_back(drawn(quotes), quotes)
+    none => expect findings.has_errors()
+  }
+}
