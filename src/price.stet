@@ -58,6 +58,7 @@ pub fn Precision.holds(self, price: Price) -> Bool { price.units % @step == 0 }
 // Drops the digits that are finer than this precision.
 pub fn Precision.cut(self, price: Price) -> Price {
   claim @holds(result)
+  claim (result == price) == @holds(price)
   claim 0 <= price.units - result.units < @step
 
   Amount.units(price.units - price.units % @step)

@@ -16,6 +16,9 @@ pub data Survey {
   notes: List<Text> = [],
 }
 
+// A survey, and what messages call the file that it came from.
+pub data Source { name: Text, quotes: Survey }
+
 // The name of the only market, where none is given.
 pub const unnamed = "Unnamed"
 

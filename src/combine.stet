@@ -1,0 +1,91 @@
+// Pools several plots' prices, market by market.
+import ./loss
+import ./price { Precision }
+import ./survey { Market, Source, Survey }
+import ./unit
+
+// The survey's notes end with the losses, so that they stay with a plot that's drawn from it.
+pub data Combined { quotes: Survey, losses: List<Text> }
+
+pub data Refusal { message: Text, details: List<Text> = [] }
+
+// Prices are only cut if the caller asks for a precision.
+pub fn combine(sources: [Source], asked: Precision?) -> Combined {
+  require sources.size > 0
+
+  // Units are never mixed, and no plot is passed off as finer than it was recorded.
+  claim if succeeds {
+    every source in sources {
+      unit.is_same(source.quotes.unit, result.quotes.unit)
+        and source.quotes.precision.step <= result.quotes.precision.step
+    }
+  }
+
+  // A plot only changes its precision on request, and then what it loses is reported.
+  claim if succeeds and asked is none {
+    every source in sources { source.quotes.precision == result.quotes.precision }
+  }
+
+  claim if succeeds {
+    result.losses == sources.flat_map(source => loss.describe(source, result.quotes.precision))
+      and result.quotes.notes.ends_with(result.losses)
+  }
+
+  shared_unit = common_unit(sources)
+  precision = common_precision(sources, asked)
+  losses = sources.flat_map(source => loss.describe(source, precision))
+  if asked is none and sources.any(source => source.quotes.precision != precision) {
+    fail Refusal {
+      message: "the plots differ in precision. To accept this loss, add --precision {precision}",
+      details: losses,
+    }
+  }
+
+  titles = sources.map(source => source.quotes.title).filter(title => not title.is_empty())
+  quotes = Survey {
+    title: Set.of(titles).keys().join("; "),
+    unit: shared_unit,
+    precision,
+    markets: pool(sources.flat_map(source => source.quotes.markets), precision),
+    notes: sources.flat_map(source => source.quotes.notes) + losses,
+  }
+
+  Combined { quotes, losses }
+}
+
+fn common_unit(sources: [Source]) -> Text {
+  first = sources[0]
+  for source in sources {
+    if not unit.is_same(source.quotes.unit, first.quotes.unit) {
+      fail Refusal { message: "the keys' units differ: {unit_of(first)}, but {unit_of(source)}" }
+    }
+  }
+
+  first.quotes.unit
+}
+
+fn unit_of(source: Source) -> Text {
+  if source.quotes.unit.is_empty() { return "{source.name} has none" }
+  "{source.name} has `{source.quotes.unit}`"
+}
+
+fn common_precision(sources: [Source], asked: Precision?) -> Precision {
+  coarsest = sources.max_by(source => source.quotes.precision.step) else panic("there's a source")
+  recorded = coarsest.quotes.precision
+  precision = asked else recorded
+  if precision.step < recorded.step {
+    fail Refusal {
+      message: "{coarsest.name} is in steps of {recorded}, so steps of {precision} would invent digits",
+    }
+  }
+
+  precision
+}
+
+// Markets keep the order, and the spelling, that they first appear in.
+fn pool(markets: [Market], precision: Precision) -> List<Market> {
+  markets.group_by(market => survey.name_key(market.name)).values().map(same => {
+    prices = same.flat_map(market => market.prices).map(quote => precision.cut(quote))
+    Market { name: same[0].name, prices: prices.sorted() }
+  })
+}
