@@ -9,6 +9,24 @@ pub data Combined { quotes: Survey, losses: List<Text> }
 
 pub data Refusal { message: Text, details: List<Text> = [] }
 
+// Keeps just the named markets, and the plots that have one of them. No names means every market.
+pub fn select(sources: [Source], names: [Text]) -> List<Source> {
+  if names.is_empty() { return sources }
+  for name in names {
+    if not sources.any(source => source.quotes.markets.any(market => market.is_named(name))) {
+      fail Refusal { message: "there's no market called `{name}`" }
+    }
+  }
+
+  var chosen = copy sources
+  for edit source in chosen {
+    source.quotes.markets.retain(market => names.any(name => market.is_named(name)))
+  }
+
+  chosen.retain(source => not source.quotes.markets.is_empty())
+  chosen
+}
+
 // Prices are only cut if the caller asks for a precision.
 pub fn combine(sources: [Source], asked: Precision?) -> Combined {
   require sources.size > 0

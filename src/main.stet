@@ -2,19 +2,40 @@
 import cli
 import io
 import printf
+import ./combine
 import ./findings { Findings }
+import ./layout
+import ./price { Precision }
 import ./price_list
 import ./reader
-import ./survey { Survey }
+import ./split { Split }
+import ./survey { Source, Survey }
+import ./writer
+
+// A plot with more rows than this comes with advice on how to shorten it.
+const rows_on_a_page = 50
 
 // Reads and writes stem-and-leaf plots of market prices. A file named - is standard input.
 type Command =
-  | prices(plot: cli.FileOrDash)  // list every price in a plot, as CSV
-  | check(plots: Files)           // look for misplaced digits and other mistakes
+  | prices(plot: cli.FileOrDash)   // list every price in a plot, as CSV
+  | check(plots: Files)            // look for misplaced digits and other mistakes
+  | redraw(plots: Files, Drawing)  // combine plots, and draw them as one
+
+data Drawing {
+  markets: List<Text>,    // draw only this market. Of two, the first goes on the left
+  precision: Precision?,  // cut prices to this step, such as 1 or 0.1, and list what's lost
+  split: Split?,          // give each stem 1, 2 or 5 rows, in place of the number that suits
+  title: Words?,          // the new plot's title
+}
 
 Command is cli.Cli
 
+Drawing is cli.Cli {
+  markets as "-m --market NAME", precision as "--precision STEP", split as "--split"
+}
+
 type Files = List<cli.FileOrDash> where it.size > 0
+type Words = Text where survey.is_printable(it), "can't have a control character"
 
 // Why a run ends early. The details have been printed by then.
 table Stop    | exit_code: u8 {
@@ -56,6 +77,60 @@ fn load(file: cli.FileOrDash) -> Survey? {
   found
 }
 
+// Reads every plot, so that all of their mistakes are reported in one run.
+fn load_all(files: Files) -> List<Source> {
+  for at, file in files {
+    if files[..at].any(earlier => is_same_input(earlier, file)) {
+      fail stop(:refused, "{source_name(file)} is given twice, which would double its quotes")
+    }
+  }
+
+  sources = files.filter_map(file => Source { name: source_name(file), quotes: try load(file) })
+  if sources.size < files.size { fail Stop.refused }
+  sources
+}
+
+fn is_same_input(a: cli.FileOrDash, b: cli.FileOrDash) -> Bool {
+  match (a.path(), b.path()) {
+    (some(first), some(second)) => io.is_same_file(first, second) catch e {
+      fail stop(:cannot_read, e.unquoted())
+    }
+    (none, none) => true
+    else => false
+  }
+}
+
+// Combines the named markets, in the order of `names`, and reports any detail that's lost.
+fn gather(sources: [Source], names: [Text], precision: Precision?) -> Survey {
+  var combined = combine.combine(combine.select(sources, names), precision) catch refusal {
+    reason = stop(:refused, refusal.message)
+    for line in refusal.details { tell(line) }
+    fail reason
+  }
+
+  for line in combined.losses { tell(line) }
+  if combined.quotes.size() == 0 { fail stop(:refused, "there are no prices") }
+  combined.quotes.markets.sort_by(market => names.find_where(name => market.is_named(name)) else 0)
+  combined.quotes
+}
+
+fn draw_plot(sources: [Source], options: Drawing) {
+  var quotes = gather(sources, options.markets, options.precision)
+  if quotes.markets.size > 2 {
+    names = quotes.markets.map(market => market.name).join(", ")
+    fail stop(:refused, "a plot has room for two markets. Choose with --market from {names}")
+  }
+
+  if options.title is some(title) { quotes.title = survey.tidy(title) }
+  plan = layout.arrange(quotes, options.split)
+  print(writer.draw(quotes, plan))
+  if plan.rows.size > rows_on_a_page {
+    tell(
+      "stemplot: keeping every digit took {plan.rows.size} rows. A coarser --precision takes fewer"
+    )
+  }
+}
+
 fn check_plots(files: Files) {
   var is_clean = true
   for file in files {
@@ -77,6 +152,7 @@ fn run(command: Command) {
   match command {
     :prices(file) => print(price_list.write(load(file) else fail Stop.refused))
     :check(files) => check_plots(files)
+    :redraw(files, options) => draw_plot(load_all(files), options)
   }
 }
 

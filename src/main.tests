@@ -8,8 +8,20 @@ const week = """
     2 | 5 | 0 8
   """
 
+const fine_week = """
+  Key: 2 | 41 | 5 = 41.2 and 41.5 cedis
+  Wa |    | Ho
+     | 41 | 0 9
+   5 | 52 |
+  """
+
 fn with_tool(scene: fn()) {
-  files = [("week", week), ("bad", "Key: 4 | 5 = 45 cedis\n4 | x")]
+  files = [
+    ("week", week),
+    ("fine", fine_week),
+    ("third", "Key: 4 | 5 = GH₵45\n| Yeji\n3 | 0 9"),
+    ("bad", "Key: 4 | 5 = 45 cedis\n4 | x"),
+  ]
   scenarios.run(main, autostart: false, files: files.map(x => (x.0, x.1.bytes)), scene)
 }
 
@@ -57,5 +69,76 @@ test "a warning fails a check, but doesn't hold back the prices" with scenarios 
     listed = run_command("prices -", input: input)
     expect listed.exit_code == 0 and listed.stdout == "market,price\nUnnamed,40\nUnnamed,48\n"
     expect listed.stderr.starts_with("standard input:2: warning: ")
+  })
+}
+
+const losses = """
+  Cutting fine from steps of 0.1 to steps of 1 changes 2 of its 3 prices.
+  fine, Wa: 52.5 to 52
+  fine, Ho: 41.9 to 41
+
+  """
+
+fn refused(message: Str, details: Str = "") -> CommandResult {
+  CommandResult { exit_code: 1, stderr: "stemplot: {message}\n{details}" }
+}
+
+test "redraw only mixes precisions on request, and lists the loss either way" with scenarios {
+  with_tool(() => {
+    expect run_command("redraw week fine")
+      == refused("the plots differ in precision. To accept this loss, add --precision 1", losses)
+
+    stdout = """
+      Title: May
+      Key: 2 | 4 | 5 = 42 and 45 cedis
+
+             Ho |    | Wa
+      3 1 1 1 1 | 4L |
+                | 4H | 5
+              2 | 5L | 0 2
+                | 5H | 8
+
+      Note: Cutting fine from steps of 0.1 to steps of 1 changes 2 of its 3 prices.
+      Note: fine, Wa: 52.5 to 52
+      Note: fine, Ho: 41.9 to 41
+
+      """
+    expect run_command("redraw week fine --precision 1 --title May")
+      == CommandResult { stdout, stderr: losses }
+  })
+}
+
+test "markets can be chosen, and only their plots' precision counts" with scenarios {
+  with_tool(() => {
+    expect run_command("redraw week third")
+      == refused("a plot has room for two markets. Choose with --market from Ho, Wa, Yeji")
+    expect run_command("redraw week third -m yeji -m Wa --split whole").stdout.lines()[2..]
+      == ["Yeji |   | Wa", " 9 0 | 3 |", "     | 4 | 5", "     | 5 | 0 8"]
+    expect run_command("redraw fine third -m Yeji") == run_command("redraw third")
+    expect run_command("redraw week -m Bole") == refused("there's no market called `Bole`")
+  })
+}
+
+test "nothing is drawn from a faulty, repeated or empty plot" with scenarios {
+  with_tool(() => {
+    expect run_command("redraw week bad") == CommandResult { exit_code: 1, stderr: bad_line }
+    expect run_command("redraw week ./week")
+      == refused("./week is given twice, which would double its quotes")
+    expect run_command("redraw -", input: "Key: 4 | 5 = 45\n4 |") == refused("there are no prices")
+  })
+}
+
+test "a long plot keeps every digit, and comes with advice" with scenarios {
+  with_tool(() => {
+    input = "Key: 0 | 5 = 5\n\n" + List.filled_by(60, stem => "{stem} | 1\n".pad_start(7)).join("")
+    stderr = "stemplot: keeping every digit took 60 rows. A coarser --precision takes fewer\n"
+    expect run_command("redraw -", input: input) == CommandResult { stdout: input, stderr }
+  })
+}
+
+test "an option can't add rows to a plot, or name an impossible precision" with scenarios {
+  with_tool(() => {
+    expect run_command("redraw week --title 'a\n| 1 | 2'").exit_code == 2
+    expect run_command("redraw week --precision 0.5").exit_code == 2
   })
 }

@@ -63,7 +63,7 @@ pub fn read(text: Str, edit findings: Findings) -> Sheet {
 
 fn Sheet.read_line(edit self, line: Int, text: Str) {
   if text.is_empty() or text == gap or text.starts_with("#") { return }
-  if text.char_list().any(character => character.is_unsafe_to_print()) {
+  if not survey.is_printable(text) {
     fail Mistake { message: "this line has a control character in it" }
   }
 

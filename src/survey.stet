@@ -6,6 +6,8 @@ import ./price { Precision, Price }
 // A price appears once for each time that it was quoted.
 pub data Market { name: Text, prices: List<Price> }
 
+pub fn Market.is_named(self, name: Str) -> Bool { name_key(@name) == name_key(name) }
+
 pub fn Market.sorted(self) -> Market { Market { name: @name, prices: @prices.sorted() } }
 
 pub data Survey {
@@ -28,17 +30,18 @@ pub fn Survey.size(self) -> Int { @markets.sum(market => market.prices.size) }
 // Leaves a single space between words, and none around them.
 pub fn tidy(text: Str) -> Text { text.replace("\u{a0}", " ").words().list().join(" ") }
 
+pub fn is_printable(text: Str) -> Bool {
+  not text.char_list().any(character => character.is_unsafe_to_print())
+}
+
 // Two names mean the same market if they have the same key.
 pub fn name_key(name: Str) -> Text { unicode.name_key(tidy(name)) }
 
 // Refuses a name that a plot's heading couldn't tell from leaves, a comment or a setting.
 pub fn read_name(text: Str) -> Text {
   name = tidy(text)
-  characters = name.char_list()
-  if not characters.any(character => unicode.is_letter(character))
-      or characters.any(
-        character => character is '|' | ':' | '#' or character.is_unsafe_to_print()
-      ) {
+  has_letter = name.char_list().any(character => unicode.is_letter(character))
+  if not has_letter or not is_printable(name) or name.bytes.any(byte => byte is '|' | ':' | '#') {
     fail Mistake { message: "`{name}` can't name a market: that takes a letter, and no |, : or #" }
   }
 
