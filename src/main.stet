@@ -3,6 +3,7 @@ import cli
 import io
 import printf
 import ./combine
+import ./compare
 import ./findings { Findings }
 import ./layout
 import ./price { Precision }
@@ -17,9 +18,15 @@ const rows_on_a_page = 50
 
 // Reads and writes stem-and-leaf plots of market prices. A file named - is standard input.
 type Command =
-  | prices(plot: cli.FileOrDash)   // list every price in a plot, as CSV
-  | check(plots: Files)            // look for misplaced digits and other mistakes
-  | redraw(plots: Files, Drawing)  // combine plots, and draw them as one
+  | prices(plot: cli.FileOrDash)      // list every price in a plot, as CSV
+  | check(plots: Files)               // look for misplaced digits and other mistakes
+  | compare(plots: Files, Comparing)  // compare the markets by their medians
+  | redraw(plots: Files, Drawing)     // combine plots, and draw them as one
+
+data Comparing {
+  markets: List<Text>,    // compare only these markets
+  precision: Precision?,  // cut prices to this step, such as 1 or 0.1, and list what's lost
+}
 
 data Drawing {
   markets: List<Text>,    // draw only this market. Of two, the first goes on the left
@@ -29,6 +36,10 @@ data Drawing {
 }
 
 Command is cli.Cli
+
+Comparing is cli.Cli {
+  markets as "-m --market NAME", precision as "--precision STEP"
+}
 
 Drawing is cli.Cli {
   markets as "-m --market NAME", precision as "--precision STEP", split as "--split"
@@ -152,6 +163,9 @@ fn run(command: Command) {
   match command {
     :prices(file) => print(price_list.write(load(file) else fail Stop.refused))
     :check(files) => check_plots(files)
+    :compare(files, options) => {
+      print(compare.report(gather(load_all(files), options.markets, options.precision)))
+    }
     :redraw(files, options) => draw_plot(load_all(files), options)
   }
 }

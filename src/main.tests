@@ -142,3 +142,14 @@ test "an option can't add rows to a plot, or name an impossible precision" with 
     expect run_command("redraw week --precision 0.5").exit_code == 2
   })
 }
+
+test "compare pools the weeks, under the same rule on precision" with scenarios {
+  with_tool(() => {
+    expect run_command("compare week fine") == run_command("redraw week fine")
+
+    compared = run_command("compare week fine --precision 1")
+    expect compared.exit_code == 0 and compared.stderr == losses
+    expect compared.stdout.contains("Ho is 41 cedis.\nAt Wa it's 10 cedis higher than at Ho.\n")
+    expect compared.stdout.ends_with("Note: fine, Ho: 41.9 to 41\n")
+  })
+}

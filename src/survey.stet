@@ -27,6 +27,11 @@ pub const unnamed = "Unnamed"
 // The number of quotes.
 pub fn Survey.size(self) -> Int { @markets.sum(market => market.prices.size) }
 
+// The notes as they end a plot or a report, after a blank line.
+pub fn Survey.footnotes(self) -> Text {
+  if @notes.is_empty() { "" } else { "\n" + @notes.map(note => "Note: {note}\n").join("") }
+}
+
 // Leaves a single space between words, and none around them.
 pub fn tidy(text: Str) -> Text { text.replace("\u{a0}", " ").words().list().join(" ") }
 

@@ -23,9 +23,7 @@ pub fn draw(quotes: Survey, plan: Layout) -> Text {
     plan.rows[0].stem,
     is_back_to_back: quotes.markets.size == 2,
   )
-  text += "Key: {example}\n\n{align(body(quotes, plan))}"
-  if not quotes.notes.is_empty() { text += "\n" }
-  for note in quotes.notes { text += "Note: {note}\n" }
+  text += "Key: {example}\n\n{align(body(quotes, plan))}{quotes.footnotes()}"
 
   if not reads_back(text, quotes) {
     panic("the plot that was drawn doesn't hold the same prices")
