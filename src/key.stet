@@ -1,6 +1,7 @@
 // The key, which gives one example of what a stem and a leaf stand for.
 import ./findings { Mistake }
 import ./price { Digit, Precision, Price }
+import ./survey
 import ./unit
 
 pub data Key { precision: Precision, unit: Text }
@@ -20,6 +21,12 @@ pub fn Key.write(self, stem: Size, is_back_to_back: Bool) -> Text {
   } else {
     "{stem} | 5 = {right.trim_end()}"
   }
+}
+
+// Whether a key that's written with this unit is read back with it.
+pub fn is_unit(text: Str) -> Bool {
+  found = read("4 | 5 = 45 {text}") catch _ { return false }
+  survey.is_printable(text) and found.unit == survey.tidy(text)
 }
 
 fn Key.example_price(self, stem: Size, leaf: Digit) -> Text {

@@ -5,6 +5,7 @@ import printf
 import ./combine
 import ./compare
 import ./findings { Findings }
+import ./key
 import ./layout
 import ./price { Precision }
 import ./price_list
@@ -18,10 +19,11 @@ const rows_on_a_page = 50
 
 // Reads and writes stem-and-leaf plots of market prices. A file named - is standard input.
 type Command =
-  | prices(plot: cli.FileOrDash)      // list every price in a plot, as CSV
-  | check(plots: Files)               // look for misplaced digits and other mistakes
-  | compare(plots: Files, Comparing)  // compare the markets by their medians
-  | redraw(plots: Files, Drawing)     // combine plots, and draw them as one
+  | prices(plot: cli.FileOrDash)                  // list every price in a plot, as CSV
+  | check(plots: Files)                           // look for misplaced digits and other mistakes
+  | compare(plots: Files, Comparing)              // compare the markets by their medians
+  | redraw(plots: Files, Drawing)                 // combine plots, and draw them as one
+  | draw(list: cli.FileOrDash, Drawing, Listing)  // draw a plot from a CSV list of prices
 
 data Comparing {
   markets: List<Text>,    // compare only these markets
@@ -35,6 +37,10 @@ data Drawing {
   title: Words?,          // the new plot's title
 }
 
+data Listing {
+  unit: Unit?,  // what the prices are counted in, such as "cedis per kg"
+}
+
 Command is cli.Cli
 
 Comparing is cli.Cli {
@@ -46,6 +52,7 @@ Drawing is cli.Cli {
 }
 
 type Files = List<cli.FileOrDash> where it.size > 0
+type Unit = Text where key.is_unit(it), "has to be words, such as cedis"
 type Words = Text where survey.is_printable(it), "can't have a control character"
 
 // Why a run ends early. The details have been printed by then.
@@ -80,12 +87,21 @@ fn read_text(file: cli.FileOrDash) -> Text {
   bytes.into_text() else fail stop(:cannot_read, "{source_name(file)}: it isn't UTF-8 text")
 }
 
-// Reads a plot, and reports what's wrong with it. Returns none if it has an error.
-fn load(file: cli.FileOrDash) -> Survey? {
+// Reads a file, and reports what's wrong with it. Returns none if it has an error.
+fn load(file: cli.FileOrDash, read: fn(Str, edit Findings) -> Survey?) -> Source? {
   var findings = Findings()
-  found = reader.read(read_text(file), edit findings)
-  for line in findings.describe(source_name(file)) { tell(line) }
-  found
+  quotes = read(read_text(file), edit findings)
+  name = source_name(file)
+  for line in findings.describe(name) { tell(line) }
+  Source { name, quotes: try quotes }
+}
+
+fn load_list(file: cli.FileOrDash, unit: Str, precision: Precision?) -> Source {
+  coarsest = precision else Precision.ones()
+  var source = load(file, (text, edit findings) => price_list.read(text, coarsest, edit findings))
+    else fail Stop.refused
+  source.quotes.unit = survey.tidy(unit)
+  source
 }
 
 // Reads every plot, so that all of their mistakes are reported in one run.
@@ -96,7 +112,7 @@ fn load_all(files: Files) -> List<Source> {
     }
   }
 
-  sources = files.filter_map(file => Source { name: source_name(file), quotes: try load(file) })
+  sources = files.filter_map(file => load(file, reader.read))
   if sources.size < files.size { fail Stop.refused }
   sources
 }
@@ -161,12 +177,15 @@ fn check_plots(files: Files) {
 
 fn run(command: Command) {
   match command {
-    :prices(file) => print(price_list.write(load(file) else fail Stop.refused))
+    :prices(file) => print(price_list.write(load_all([file])[0].quotes))
     :check(files) => check_plots(files)
     :compare(files, options) => {
       print(compare.report(gather(load_all(files), options.markets, options.precision)))
     }
     :redraw(files, options) => draw_plot(load_all(files), options)
+    :draw(file, options, listing) => {
+      draw_plot([load_list(file, listing.unit else "", options.precision)], options)
+    }
   }
 }
 

@@ -153,3 +153,18 @@ test "compare pools the weeks, under the same rule on precision" with scenarios 
     expect compared.stdout.ends_with("Note: fine, Ho: 41.9 to 41\n")
   })
 }
+
+test "draw makes the same plot from a plot's prices" with scenarios {
+  with_tool(() => {
+    listed = run_command("prices week").stdout
+    expect run_command("draw - --unit cedis", input: listed) == run_command("redraw week")
+    expect run_command("draw - --unit '000 cedis'", input: listed).exit_code == 2
+  })
+}
+
+test "draw says what a coarser precision loses" with scenarios {
+  with_tool(() => {
+    drawn = run_command("draw - --precision 1", input: "4.5\n7")
+    expect drawn.stdout.ends_with("Note: standard input, Unnamed: 4.5 to 4\n")
+  })
+}

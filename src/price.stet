@@ -1,4 +1,5 @@
 // Exact prices, and the precision that they're recorded at.
+import ./findings { Mistake }
 
 type Amount = Decimal(6)
 
@@ -17,6 +18,10 @@ pub fn parse(text: Str) -> Price? {
   Price.of(try Amount.read(text))
 }
 
+pub fn read(text: Str) -> Price {
+  parse(text) else fail Mistake { message: "`{text}` {refusal}" }
+}
+
 fn is_digits(text: Str) -> Bool {
   not text.is_empty() and text.bytes.all(byte => byte.is_digit())
 }
@@ -28,6 +33,8 @@ pub type Precision { pub readonly step: Int } where 1 <= step <= 10_000_000_000_
 pub fn Precision.all() -> List<Precision> {
   List.filled_by(17, power => Precision { step: 10.pow(power) })
 }
+
+pub fn Precision.ones() -> Precision { Precision { step: 1_000_000 } }
 
 pub Precision is Shown {
   fn text(self) -> Text { @show(Amount.units(@step)) }

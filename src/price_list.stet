@@ -1,6 +1,8 @@
 // Prices as CSV, with a line for each quote.
 import csv
-import ./survey { Survey }
+import ./findings { Findings, Mistake }
+import ./price { Precision, Price }
+import ./survey { Market, Survey }
 
 const header: List<Text> = ["market", "price"]
 
@@ -14,4 +16,46 @@ pub fn write(quotes: Survey) -> Text {
   }
 
   writer.take_text()
+}
+
+// A list has no key, so it gets the precision `coarsest`, or a finer one if a price needs it.
+pub fn read(text: Str, coarsest: Precision, edit findings: Findings) -> Survey? {
+  markets = read_markets(text, edit findings) catch e {
+    findings.add_error(e.line, e.kind.message().text())
+    return none
+  }
+
+  if findings.has_errors() { return none }
+  precision = Precision.all().last_where(candidate => {
+    candidate.step <= coarsest.step
+      and markets.all(market => market.prices.all(quote => candidate.holds(quote)))
+  })
+
+  Survey { precision: precision else panic("the finest precision holds any price"), markets }
+}
+
+fn read_markets(text: Str, edit findings: Findings) -> List<Market> {
+  var markets = Map<Text, Market>(), lines = csv.reader(text, ',')
+  while lines.next() {
+    cells = lines.row.map(cell => survey.tidy(cell))
+    if cells.all(cell => cell.is_empty()) or is_header(cells) { continue }
+    (name, quote) = read_quote(cells) catch mistake {
+      findings.add_error(lines.line, mistake.message)
+      continue
+    }
+
+    markets.get_or_insert(survey.name_key(name), Market { name, prices: [] }).prices.push(quote)
+  }
+
+  markets.values()
+}
+
+fn is_header(cells: [Text]) -> Bool { header.ends_with(cells.map(cell => cell.lower_ascii())) }
+
+fn read_quote(cells: [Text]) -> (Text, Price) {
+  match cells {
+    [quote] => (survey.unnamed, price.read(quote))
+    [name, quote] => (survey.read_name(csv.unescape_formula(name)), price.read(quote))
+    else => fail Mistake { message: "expected a price, or a market and a price" }
+  }
 }

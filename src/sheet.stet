@@ -156,7 +156,5 @@ fn Sheet.read_label(self, label: Str) -> (Size, Text)? {
 
 // A comma between prices needs a space after it, so that 1,250 isn't read as two of them.
 fn read_prices(cell: Str) -> List<Price> {
-  cell.words().map(word => {
-    price.parse(word.trim_suffix(",")) else fail Mistake { message: "`{word}` {price.refusal}" }
-  })
+  cell.words().map(word => price.read(word.trim_suffix(",")))
 }

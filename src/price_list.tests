@@ -1,0 +1,30 @@
+import ./helpers { market_of, precision_of, survey_of }
+
+fn listed(text: Str, coarsest: Str = "1") -> Survey {
+  var findings = Findings()
+  read(text, precision_of(coarsest), edit findings) else panic("the list was refused")
+}
+
+test "quotes are gathered by market" {
+  expect listed("Market,Price\r\nHo, 4\r\n\r\n,\r\nWa,5\r\nho,4\r\n").markets
+    == [market_of("Ho", "4 4"), market_of("Wa", "5")]
+  expect listed("price\n7").markets == [market_of("Unnamed", "7")]
+}
+
+test "the precision keeps every digit but the final zeros" {
+  expect listed("4.50\n12.00").precision == precision_of("0.1")
+  expect listed("400\n450").precision == precision_of("1")
+  expect listed("400\n450", "100").precision == precision_of("10")
+}
+
+test "a name survives being listed, and isn't a formula there" {
+  quotes = Survey { ..survey_of("1", []), markets: [market_of("=Ho, \"old\"", "4")] }
+  expect write(quotes) == "market,price\n\"'=Ho, \"\"old\"\"\",\"4\"\n"
+  expect listed(write(quotes)) == quotes
+}
+
+test "every faulty line is reported" {
+  var findings = Findings()
+  expect read("4,50\nHo,1,250\nHo,free\nHo,4\n\"", Precision.ones(), edit findings) is none
+  expect findings.all.filter_map(finding => finding.line) == [1, 2, 3, 5]
+}
