@@ -11,6 +11,7 @@ type Meaning { price: Price, unit: Text }
 
 const equals_signs: List<Text> = ["=", " means ", " represents "]
 const number_characters = ascii_set("0123456789.,")
+const sentence_end = ascii_set(". ")
 const form = "a key looks like `4 | 5 = 4.5 cedis` or `2 | 4 | 5 = 4.2 and 4.5 cedis`"
 
 // Writes what follows "Key:". The two sides get different leaves, to show which is which.
@@ -37,6 +38,7 @@ fn Key.example_price(self, stem: Size, leaf: Digit) -> Text {
 pub fn read(text: Str) -> Key {
   sign = equals_signs.first_where(sign => text.contains(sign)) else fail Mistake { message: form }
   (example, some(meanings)) = text.cut_text(sign) else panic("the sign was found")
+  if meanings.has('|') { fail Mistake { message: form } }
   match example.split('|').map(cell => cell.trim()) {
     [stem, leaf] => read_side(stem, leaf, meanings)
     [left_leaf, stem, right_leaf] => {
@@ -75,7 +77,7 @@ fn read_meaning(text: Str) -> Meaning {
   start = text.bytes.find_where(byte => byte.is_digit()) else fail Mistake { message: form }
   end = text.bytes.skip(start, number_characters)
   before = text[..start]
-  after = text[end..].trim().trim_suffix(".")
+  after = text[end..].trim().trim_end_chars(sentence_end)
 
   // In ".5", "-5" and "5 000", what surrounds the digits is part of the number, and not a unit.
   is_whole_number = not [".", ",", "-", "−"].any(mark => before.ends_with(mark))

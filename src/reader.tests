@@ -159,3 +159,9 @@ test "a leaf out of order gets a warning, unless the plot says that it's unsorte
   expect findings_for("{rows}\nOrder: unsorted") == []
   expect findings_for("Order: any") == ["p:1: error: the order is either `sorted` or `unsorted`"]
 }
+
+test "a key's unit doesn't swallow rows, digits or a second key" {
+  expect markets_in("# old line endings\r4 | 1\r5 | 2") == [market_of("Unnamed", "41 52")]
+  text = each("Key: 0 | 5 = 5\u{202f}000", "Key: 4 | 5 = 4.5 and 3 | 4 = 43")
+  expect findings_in(text) is [finding] and finding.starts_with("p:1: error: ")
+}

@@ -47,7 +47,8 @@ pub type Setting = title | key | order | note
 // Reads every line that it can, and adds a finding for each of the others.
 pub fn read(text: Str, edit findings: Findings) -> Sheet {
   var sheet = Sheet {}
-  for index, line in text.lines() {
+  unified = text.replace("\r\n", "\n").replace("\r", "\n")
+  for index, line in unified.lines() {
     sheet.read_line(index + 1, survey.tidy(line)) catch mistake {
       findings.add_error(index + 1, mistake.message)
     }

@@ -33,7 +33,14 @@ pub fn Survey.footnotes(self) -> Text {
 }
 
 // Leaves a single space between words, and none around them.
-pub fn tidy(text: Str) -> Text { text.replace("\u{a0}", " ").words().list().join(" ") }
+pub fn tidy(text: Str) -> Text {
+  var spaced = ""
+  for character in text.chars {
+    spaced.push_char(if character.is_space() { ' ' } else { character })
+  }
+
+  spaced.words().list().join(" ")
+}
 
 pub fn is_printable(text: Str) -> Bool {
   not text.char_list().any(character => character.is_unsafe_to_print())
