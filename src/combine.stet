@@ -1,6 +1,6 @@
 // Pools several plots' prices, market by market.
 import ./loss
-import ./price { Precision }
+import ./price { Precision, Price }
 import ./survey { Market, Source, Survey }
 import ./unit
 
@@ -102,8 +102,19 @@ fn common_precision(sources: [Source], asked: Precision?) -> Precision {
 
 // Markets keep the order, and the spelling, that they first appear in.
 fn pool(markets: [Market], precision: Precision) -> List<Market> {
-  markets.group_by(market => survey.name_key(market.name)).values().map(same => {
-    prices = same.flat_map(market => market.prices).map(quote => precision.cut(quote))
-    Market { name: same[0].name, prices: prices.sorted() }
-  })
+  by_name = markets.group_by(market => survey.name_key(market.name))
+  by_name.values().map(weeks => Market { name: weeks[0].name, prices: merge(weeks, precision) })
+}
+
+// Puts one market's prices from several plots in order.
+fn merge(weeks: [Market], precision: Precision) -> List<Price> {
+  // Even when prices are cut, no quote is dropped or added.
+  claim result.size == weeks.sum(week => week.prices.size)
+
+  // If none needs cutting, each price is there as many times as it was quoted.
+  claim if weeks.flat_map(week => week.prices).all(quote => precision.holds(quote)) {
+    is_permutation(result, weeks.flat_map(week => week.prices))
+  }
+
+  weeks.flat_map(week => week.prices).map(quote => precision.cut(quote)).sorted()
 }

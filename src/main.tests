@@ -168,3 +168,50 @@ test "draw says what a coarser precision loses" with scenarios {
     expect drawn.stdout.ends_with("Note: standard input, Unnamed: 4.5 to 4\n")
   })
 }
+
+type Steps = Int where 0 <= it <= 60
+type Week { left: List<Steps>, right: List<Steps>, in_tens: Bool }
+
+// Writes a plot as a collector might, with each digit added outward as it's quoted.
+fn Week.written(self) -> Text {
+  var text = "Order: unsorted\nKey: 1|1 = {if @in_tens { 110 } else { 11 }}\n"
+  for stem in 0..=6 {
+    var row = "|{stem}|"
+    for steps in @left {
+      if steps / 10 == stem { row = "{steps % 10}{row}" }
+    }
+
+    for steps in @right {
+      if steps / 10 == stem { row = "{row}{steps % 10}" }
+    }
+
+    text += "{row}\n"
+  }
+
+  text
+}
+
+test "redrawn weeks hold the prices that a simple model expects" (first: Week, second: Week)
+    with scenarios {
+  step = if first.in_tens or second.in_tens { 10 } else { 1 }
+  var quotes = List<(Str, Int)>()
+  for plot in [first, second] {
+    worth = if plot.in_tens { 10 } else { 1 }
+    for steps in plot.left { quotes.push(("Left", steps * worth / step * step)) }
+    for steps in plot.right { quotes.push(("Right", steps * worth / step * step)) }
+  }
+
+  lines = quotes.sorted().map(((market, cedis)) => "{market},{cedis}\n")
+  with_tool(() => {
+    scenarios.write_file("first", first.written())
+    scenarios.write_file("second", second.written())
+    drawn = run_command("redraw first second --precision {step}")
+    if quotes.is_empty() {
+      expect drawn.exit_code == 1 and drawn.stdout == ""
+    } else {
+      expect drawn.stdout.contains("Note: Cutting") == (first.in_tens != second.in_tens)
+      expect run_command("prices -", input: drawn.stdout)
+        == CommandResult { stdout: "market,price\n{lines.join("")}" }
+    }
+  })
+}

@@ -1,0 +1,24 @@
+#!/bin/sh
+# Puts 200,000 quotes through each command of the built program, $PROGRAM, and checks the answers
+# with other tools. It runs in an empty folder.
+set -eu
+export LC_ALL=C
+
+awk 'BEGIN {
+  for (i = 0; i < 200000; i++) {
+    tenths = i % 997 == 0 ? 5000 + i : 300 + (i * 7919) % 251 + (i * 31) % 149
+    printf "%s,%d.%d\n", i % 3 ? "Wa" : "Ho", int(tenths / 10), tenths % 10
+  }
+}' > list
+
+"$PROGRAM" draw list > one
+"$PROGRAM" check one | grep -q '200,000 prices, and no mistakes'
+"$PROGRAM" redraw one --split fifths -m Wa -m Ho > two 2> advice
+"$PROGRAM" redraw one two > both
+
+sort list list > expected
+"$PROGRAM" prices both | tail -n +2 | sort | cmp - expected
+
+# Ho has 66,667 quotes.
+median=$(grep '^Ho' list | cut -d, -f2 | sort -n | sed -n 33334p)
+"$PROGRAM" compare one -m Ho | grep -qF "The median at Ho is $median."
