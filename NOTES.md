@@ -11,3 +11,20 @@
 4. Plots of different precision are never combined without telling me which prices lose detail.
 5. A market's median is exact, with at least half of its quotes at or below it, and at least half at or above it.
 6. Prices in different units are never mixed.
+
+## Other rules
+- A price isn't negative, and has up to 11 digits and 6 decimals, so that all arithmetic is exact. A comma in a number is refused, since 1,250 has two readings.
+- A misplaced digit is never moved for the user, since it could belong to either neighboring row.
+- A warning makes `check` exit with 1. The other commands print it and read the plot as it's written.
+- An extreme can't have finer digits than the key allows. It may equal its market's nearest price on the rows.
+- If a short plot with repeated, unmarked stems fits both halves and fifths, it's read in the way that misplaces fewer digits, and as halves on a tie.
+- Markets are matched by name, ignoring case, whichever side they're on. Without a heading they're called Left and Right, or Unnamed if there's one. A name needs a letter, and can't have `|`, `:` or `#`.
+- Units are matched by their words, ignoring case, and cedi, cedis, GHS, GH₵, GH¢ and ₵ are one word. Pesewas aren't converted, and a key with no unit only matches another with none.
+- `compare` follows the same rules on precision and units as `redraw`. With `--market`, plots that have none of those markets don't count toward either.
+- Giving the same file twice to `compare` or `redraw` is refused. So are plots with no prices at all.
+- A redrawn plot keeps its plots' titles and notes, so an earlier loss of detail stays on record.
+- The suitable number of rows is twice the square root of the larger market's number of quotes, from 5 to 20. The split that comes nearest is used, and the one with fewer rows on a tie. Digits are never dropped to get nearer, but over 50 rows brings advice to try `--precision`.
+- The rows reach every price within 1.5 interquartile ranges of its market's quartiles, or within one stem if that's farther. Prices beyond the rows are listed as extremes.
+- More than ten empty rows in a run are drawn as `...`.
+- A list of prices has no key, so `draw` uses steps of 1, or finer ones if a price needs them. Final zeros don't count, so 4.50 takes steps of 0.1.
+- `prices` puts a `'` before a market's name that a spreadsheet would run as a formula, and `draw` takes it off again.
