@@ -64,7 +64,7 @@ A digit that its split row can't hold is an error, and so is a row out of order,
 
 ## What's proved, and what's tested
 Proved for every input:
-- Each digit on one side of a row becomes one leaf, read outward on the left. Each leaf becomes one price, at a precision that makes the key's example true.
+- Each digit on one side of a row becomes one leaf, read outward on the left. Each leaf becomes one price, at a precision that makes the key's example true, unless the price would pass 11 digits.
 - Given which half or fifth of its stem a row is, there's one error for each digit that it can't hold. A plot with an error yields no prices.
 - Putting one market's weeks together keeps the number of quotes, and keeps each price as many times if none needs cutting.
 - Plots of different precision are only combined if a precision was asked for, and never at a finer one than was recorded. Each plot that's cut gets a note, and the prices that change are counted exactly.

@@ -51,6 +51,7 @@ pub Precision is FromText {
 
 // Returns the price that `stem | leaf` stands for, or none if it's too large.
 pub fn Precision.price(self, stem: Size, leaf: Digit) -> Price? {
+  claim (result is none) == ((stem * 10 + leaf) * @step >= 100_000_000_000 * 1_000_000)
   claim if result is some(price) { price.units == (stem * 10 + leaf) * @step }
 
   Price.of(Amount.units(try (stem * 10 + leaf).checked_mul(@step)))

@@ -42,6 +42,8 @@ fn recover(rows: [Row], side: Int, precision: Precision, edit findings: Findings
 
 // Returns none if the prices are too large.
 fn row_prices(row: Row, side: Int, precision: Precision) -> List<Price>? {
+  claim (result is none) == row.leaves[side].any(leaf => precision.price(row.stem, leaf) is none)
+
   // Each leaf is one price: the stem's digits, then the leaf, scaled as the key says.
   claim if result is some(prices) {
     prices.size == row.leaves[side].size and every at, leaf in row.leaves[side] {
