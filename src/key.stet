@@ -83,7 +83,9 @@ fn read_meaning(text: Str) -> Meaning {
   is_whole_number = not [".", ",", "-", "−"].any(mark => before.ends_with(mark))
     and after.get(0) is not some('0'..='9')
   if is_whole_number and price.parse(text[start..end].trim_suffix(".")) is some(meant) {
-    return Meaning { price: meant, unit: "{before} {after}".words().list().join(" ") }
+    // A redrawn key ends with its unit, and a full stop there would be read as the sentence's.
+    around = "{before} {after}".words().list().join(" ")
+    return Meaning { price: meant, unit: around.trim_end_chars(sentence_end) }
   }
 
   fail Mistake { message: "`{text.trim()}` {price.refusal}" }

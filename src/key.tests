@@ -43,3 +43,16 @@ test "part of a number is never taken for a unit" {
 test "a malformed key is shown the form" {
   expect refusal(each("", "4 | 5", "45 = 45", "4 | 55 = 455", "4 | 5 =", "2 | 4 | 5 = 42")) == form
 }
+
+test "a unit's final full stop is dropped, whichever side of the price it's on" {
+  expect read(each("4 | 5 = GHS. 45", "4 | 5 = 45 GHS.")) == key_of("1", "GHS")
+  expect read("4 | 5 = GHS. 45 per kg.") == key_of("1", "GHS. per kg")
+}
+
+// A plot's unit has to survive a redraw, or the new plot can't be combined with the old ones.
+test "any key that's accepted is written so that it reads back the same" {
+  pieces = ["", " ", ".", ". ", ",", "-", "=", "5", "GH₵", "Rs. ", " and ", " means ", "a tin"]
+  around = "{each(pieces)}{each(pieces)}45{each(pieces)}"
+  found = read(each("4 | 5 = {around}", "2 | 4 | 5 means 42 and {around}")) catch _ { return }
+  for is_back_to_back in [false, true] { expect read(found.write(4, is_back_to_back)) == found }
+}
