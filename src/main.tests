@@ -169,6 +169,16 @@ test "draw says what a coarser precision loses" with scenarios {
   })
 }
 
+test "a loss stays on record through a second redraw, whatever its file is called" with scenarios {
+  (name, shown) = each(("a  b", "a b"), (" a", "a"), ("a\u{a0}b", "a b"), ("4 | 7", "4 | 7"))
+  with_tool(() => {
+    scenarios.write_file(name, fine_week)
+    once = run_command("redraw '{name}' --precision 1")
+    twice = run_command("redraw -", input: once.stdout)
+    expect twice.stdout.ends_with("Note: {shown}, Wa: 52.5 to 52\nNote: {shown}, Ho: 41.9 to 41\n")
+  })
+}
+
 type Steps = Int where 0 <= it <= 60
 type Week { left: List<Steps>, right: List<Steps>, in_tens: Bool }
 

@@ -25,20 +25,19 @@ pub fn draw(quotes: Survey, plan: Layout) -> Text {
   )
   text += "Key: {example}\n\n{align(body(quotes, plan))}{quotes.footnotes()}"
 
-  if not reads_back(text, quotes) {
-    panic("the plot that was drawn doesn't hold the same prices")
-  }
+  if not reads_back(text, quotes) { panic("the plot that was drawn doesn't read back the same") }
 
   text
 }
 
-// Whether `text` is a faultless plot of just these prices, each in its market as many times.
+// Whether `text` is a faultless plot of just these prices, each in its market as many times, with
+// the same precision, unit, title and notes. A note can name a file, whose spacing isn't kept.
 fn reads_back(text: Str, quotes: Survey) -> Bool {
   var findings = Findings()
   found = reader.read(text, edit findings) else return false
-  findings.all.is_empty()
-    and found.precision == quotes.precision
-    and found.markets == quotes.markets.map(market => market.sorted())
+  markets = quotes.markets.map(market => market.sorted())
+  notes = quotes.notes.map(note => survey.tidy(note))
+  findings.all.is_empty() and found == Survey { ..quotes, markets, notes }
 }
 
 fn body(quotes: Survey, plan: Layout) -> List<Line> {

@@ -51,6 +51,20 @@ test "the check refuses a plot that loses, repeats, moves or rescales a price" {
   expect not reads_back("Key: 1|0 = 1\nA||B\n11|4|5", quotes)
 }
 
+test "the check refuses a plot that loses or changes its title, its unit or a note" {
+  text = drawn(sample())
+  expect reads_back(text, sample())
+  (right, wrong) = each(
+    ("Title: Okra", ""),
+    (" cedis", ""),
+    ("cedis", "pesewas"),
+    ("Note: It rained.", ""),
+    ("rained", "poured"),
+    ("3 3 1", "1 3 3"),
+  )
+  expect not reads_back(text.replace(right, wrong), sample())
+}
+
 // Mostly close together, so that there are repeats, split rows and extremes.
 type Steps = near(Near) | middling(u8) | far(u16)
 type Near = Int where 35 <= it <= 55
