@@ -4,13 +4,61 @@ import ./price { Precision, Price }
 import ./survey { Market, Source, Survey }
 import ./unit
 
+part proofs/combine
+
 // The survey's notes end with the losses, so that they stay with a plot that's drawn from it.
 pub data Combined { quotes: Survey, losses: List<Text> }
 
 pub data Refusal { message: Text, details: List<Text> = [] }
 
+// Whether `pooled` has each of the markets once, and no other. Each has its own quotes and no
+// others, as many times as they were quoted, and cut to `precision`.
+spec fn is_pool_of(pooled: [Market], markets: [Market], precision: Precision) -> Bool {
+  (every week in markets { pooled.any(market => market.is_named(week.name)) })
+    and (every market in pooled { markets.any(week => week.name == market.name) })
+    and (every i in 0..pooled.size {
+      every j in 0..i { not pooled[i].is_named(pooled[j].name) }
+    })
+    and every market in pooled {
+      is_permutation(
+        market.prices,
+        survey.quoted_at(markets, market.name).map(quote => precision.cut(quote)),
+      )
+    }
+}
+
+pub spec fn markets_of(sources: [Source]) -> [Market] {
+  sources.flat_map(source => source.quotes.markets)
+}
+
+spec fn narrowed(source: Source, names: [Text]) -> Source {
+  markets = source.quotes.markets.filter(market => names.any(name => market.is_named(name)))
+  Source { ..source, quotes: Survey { ..source.quotes, markets } }
+}
+
+spec fn chosen_from(sources: [Source], names: [Text]) -> [Source] {
+  sources.map(source => narrowed(source, names)).filter(source => source.quotes.markets.size > 0)
+}
+
 // Keeps just the named markets, and the plots that have one of them. No names means every market.
 pub fn select(sources: [Source], names: [Text]) -> List<Source> {
+  // It's refused just when a name is in none of the plots.
+  claim fails == names.any(
+    name => not sources.any(source => source.quotes.markets.any(market => market.is_named(name)))
+  )
+
+  // Choosing never loses a chosen market's prices, or gives it another's.
+  claim if succeeds {
+    every name in names {
+      survey.quoted_at(markets_of(result), name) == survey.quoted_at(markets_of(sources), name)
+    }
+  }
+
+  // The other markets are left out, and each plot keeps its own name, key and notes.
+  claim if succeeds {
+    result == if names.is_empty() { sources } else { chosen_from(sources, names) }
+  }
+
   if names.is_empty() { return sources }
   for name in names {
     if not sources.any(source => source.quotes.markets.any(market => market.is_named(name))) {
@@ -19,11 +67,24 @@ pub fn select(sources: [Source], names: [Text]) -> List<Source> {
   }
 
   var chosen = copy sources
-  for edit source in chosen {
+  for at, edit source in chosen {
+    invariant chosen.size == sources.size
+    invariant every i in 0..at { identical(chosen[i], narrowed(sources[i], names)) }
+    invariant every i in at..sources.size { identical(chosen[i], sources[i]) }
+
     source.quotes.markets.retain(market => names.any(name => market.is_named(name)))
   }
 
+  prove identical(chosen, sources.map(source => narrowed(source, names)))
+
   chosen.retain(source => not source.quotes.markets.is_empty())
+  prove identical(chosen, chosen_from(sources, names))
+  prove every name in names {
+    survey.quoted_at(markets_of(chosen), name) == survey.quoted_at(markets_of(sources), name)
+  } by {
+    choosing_keeps_prices(sources, names, name)
+  }
+
   chosen
 }
 
@@ -46,7 +107,23 @@ pub fn combine(sources: [Source], asked: Precision?) -> Combined {
 
   claim if succeeds {
     result.losses == sources.flat_map(source => loss.describe(source, result.quotes.precision))
-      and result.quotes.notes.ends_with(result.losses)
+      and result.quotes.notes == sources.flat_map(source => source.quotes.notes) + result.losses
+  }
+
+  // Plots in one unit are always combined if they share a precision, or can be cut to the one
+  // that's asked for.
+  claim succeeds == every source in sources {
+    unit.is_same(source.quotes.unit, sources[0].quotes.unit) and match asked {
+      some(wanted) => source.quotes.precision.step <= wanted.step
+      none => source.quotes.precision == sources[0].quotes.precision
+    }
+  }
+
+  claim if succeeds and asked is some(wanted) { result.quotes.precision == wanted }
+
+  // Every price stays in its own market, as many times as it was quoted.
+  claim if succeeds {
+    is_pool_of(result.quotes.markets, markets_of(sources), result.quotes.precision)
   }
 
   shared_unit = common_unit(sources)
@@ -102,7 +179,17 @@ fn common_precision(sources: [Source], asked: Precision?) -> Precision {
 
 // Markets keep the order, and the spelling, that they first appear in.
 fn pool(markets: [Market], precision: Precision) -> List<Market> {
+  claim is_pool_of(result, markets, precision)
+
   by_name = markets.group_by(market => survey.name_key(market.name))
+  prove every weeks in by_name.values() {
+    weeks.size > 0
+      and identical(
+        weeks,
+        markets.filter(market => survey.name_key(market.name) == survey.name_key(weeks[0].name)),
+      )
+  }
+
   by_name.values().map(weeks => Market { name: weeks[0].name, prices: merge(weeks, precision) })
 }
 
@@ -110,6 +197,12 @@ fn pool(markets: [Market], precision: Precision) -> List<Market> {
 fn merge(weeks: [Market], precision: Precision) -> List<Price> {
   // Even when prices are cut, no quote is dropped or added.
   claim result.size == weeks.sum(week => week.prices.size)
+
+  // Each price is one of the weeks' quotes, after cutting.
+  claim is_permutation(
+    result,
+    weeks.flat_map(week => week.prices).map(quote => precision.cut(quote)),
+  )
 
   // If none needs cutting, each price is there as many times as it was quoted.
   claim if weeks.flat_map(week => week.prices).all(quote => precision.holds(quote)) {

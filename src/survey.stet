@@ -10,6 +10,12 @@ pub fn Market.is_named(self, name: Str) -> Bool { name_key(@name) == name_key(na
 
 pub fn Market.sorted(self) -> Market { Market { name: @name, prices: @prices.sorted() } }
 
+// All the prices that are listed under one name, as when each of `markets` is from some week's
+// plot.
+pub spec fn quoted_at(markets: [Market], name: Str) -> [Price] {
+  markets.filter(market => name_key(market.name) == name_key(name)).flat_map(week => week.prices)
+}
+
 pub data Survey {
   title: Text = "",
   unit: Text = "",
