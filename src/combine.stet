@@ -110,6 +110,14 @@ pub fn combine(sources: [Source], asked: Precision?) -> Combined {
       and result.quotes.notes == sources.flat_map(source => source.quotes.notes) + result.losses
   }
 
+  // No price changes without being listed.
+  claim if succeeds {
+    every source in sources {
+      source.quotes.precision == result.quotes.precision
+        or loss.lists_every_change(result.losses, source, result.quotes.precision)
+    }
+  }
+
   // Plots in one unit are always combined if they share a precision, or can be cut to the one
   // that's asked for.
   claim succeeds == every source in sources {

@@ -1,34 +1,107 @@
 // Says what detail is lost when prices are cut to a coarser precision.
 import ./price { Precision, Price }
-import ./survey { Source }
+import ./survey { Market, Source }
+
+part proofs/loss
 
 const changes_per_line = 4
+
+spec fn mentions(lines: [Text], start: Str, change: Str) -> Bool {
+  any line in lines { line.starts_with(start) and line.contains(change) }
+}
+
+// Whether each of the market's prices that cutting changes is on a line that names the file and the
+// market, along with what it becomes and how many times it was quoted.
+spec fn lists_market(lines: [Text], source: Source, market: Market, coarser: Precision) -> Bool {
+  every quote in market.prices {
+    if coarser.cut(quote) != quote {
+      mentions(
+        lines,
+        heading(source, market),
+        wording(source, coarser, quote, market.prices.count(other => other == quote)),
+      )
+    }
+  }
+}
+
+pub spec fn lists_every_change(lines: [Text], source: Source, coarser: Precision) -> Bool {
+  every market in source.quotes.markets { lists_market(lines, source, market, coarser) }
+}
 
 // Returns a summary, and then every price that changes. It's empty if the precision is the same.
 pub fn describe(source: Source, coarser: Precision) -> List<Text> {
   claim result.is_empty() == (source.quotes.precision == coarser)
+  claim if source.quotes.precision != coarser { lists_every_change(result, source, coarser) }
 
-  recorded = source.quotes.precision
-  if recorded == coarser { return [] }
-
-  var details = List<Text>(), changed = 0
-  for market in source.quotes.markets {
-    var changes = List<Text>()
-    for quote, times in changed_prices(market.prices, coarser) {
-      repeats = if times > 1 { " ({times} times)" } else { "" }
-      changes.push("{recorded.show(quote)} to {coarser.show(coarser.cut(quote))}{repeats}")
-      changed += times
-    }
-
-    for line in changes.chunks(changes_per_line) {
-      details.push("{source.name}, {market.name}: {line.join(", ")}")
-    }
+  // The summary counts the quotes that change.
+  claim if source.quotes.precision != coarser {
+    result[0] == summary(source, coarser, count_changed(source.quotes.markets, coarser))
   }
 
-  summary = "Cutting {source.name} from steps of {recorded} to steps of {coarser} "
+  if source.quotes.precision == coarser { return [] }
+
+  markets = source.quotes.markets
+  var lines = [summary(source, coarser, count_changed(markets, coarser))].list()
+  for at, market in markets {
+    invariant every earlier in markets[..at] { lists_market(lines, source, earlier, coarser) }
+
+    lines.append(describe_market(source, market, coarser))
+  }
+
+  lines
+}
+
+fn count_changed(markets: [Market], coarser: Precision) -> Int {
+  claim result == markets.sum(market => market.prices.count(quote => coarser.cut(quote) != quote))
+
+  markets.sum(market => market.prices.count(quote => not coarser.holds(quote)))
+}
+
+fn describe_market(source: Source, market: Market, coarser: Precision) -> List<Text> {
+  claim lists_market(result, source, market, coarser)
+
+  // A market that loses nothing isn't listed.
+  claim result.is_empty() == market.prices.all(quote => coarser.holds(quote))
+
+  changes = changed_prices(market.prices, coarser)
+    .entry_list()
+    .map(change => wording(source, coarser, change.key, change.value))
+  wrap(heading(source, market), changes)
+}
+
+// Puts a few changes on each line.
+fn wrap(start: Str, changes: [Text]) -> List<Text> {
+  claim every change in changes { mentions(result, start, change) }
+  claim result.is_empty() == changes.is_empty()
+
+  var lines = List<Text>()
+  for first in 0..changes.size by changes_per_line {
+    invariant every at in 0..min(first, changes.size) { mentions(lines, start, changes[at]) }
+    invariant lines.is_empty() == (first == 0)
+
+    lines.push(line_of(start, changes[first..].first_items(changes_per_line)))
+  }
+
+  lines
+}
+
+fn line_of(start: Str, changes: [Text]) -> Text {
+  claim result.starts_with(start) and every change in changes { result.contains(change) }
+
+  proof joined_contains_each(start, changes, ", ")
+  "{start}{changes.join(", ")}"
+}
+
+fn summary(source: Source, coarser: Precision, changed: Int) -> Text {
+  "Cutting {source.name} from steps of {source.quotes.precision} to steps of {coarser} "
     + "changes {changed} of its {source.quotes.size().with_noun("price", "prices")}."
-  details.insert(0, summary)
-  details
+}
+
+fn heading(source: Source, market: Market) -> Text { "{source.name}, {market.name}: " }
+
+fn wording(source: Source, coarser: Precision, quote: Price, times: Int) -> Text {
+  repeats = if times > 1 { " ({times} times)" } else { "" }
+  "{source.quotes.precision.show(quote)} to {coarser.show(coarser.cut(quote))}{repeats}"
 }
 
 // Counts the quotes of each price that cutting would change.
