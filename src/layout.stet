@@ -3,6 +3,8 @@ import ./price { Digit, Precision, Price }
 import ./split { Split }
 import ./survey { Survey }
 
+part proofs/layout
+
 // A longer run of empty rows is drawn as a gap.
 const longest_empty_run = 10
 
@@ -21,9 +23,46 @@ fn Scale.row_of(self, quote: Price) -> Int { @precision.steps(quote) / @split.wi
 
 fn Scale.row_count(self, span: Span) -> Int { @row_of(span.highest) - @row_of(span.lowest) + 1 }
 
+spec fn times_on_rows(rows: [Row], side: Int, precision: Precision, quote: Price) -> Int {
+  rows.sum(row => precision.times_on_row(row.stem, row.leaves.get(side) else [], quote))
+}
+
+// Whether the row has a list of leaves for each market, and can hold all of them.
+spec fn Row.is_sound(self, market_count: Int, split: Split) -> Bool {
+  0 <= @part < split.parts and @leaves.size == market_count and every side in @leaves {
+    every leaf in side { split.part_of(leaf) == @part }
+  }
+}
+
+// Whether the rows go upward, so that none is there twice.
+spec fn is_ascending(rows: [Row]) -> Bool {
+  every at in 1..rows.size {
+    (rows[at - 1].stem, rows[at - 1].part) < (rows[at].stem, rows[at].part)
+  }
+}
+
+// Whether each price is on its market's side as many times as it was quoted, on the rows or among
+// the extremes, and nothing else is.
+pub spec fn Layout.holds_exactly(self, quotes: Survey) -> Bool {
+  @low.size == quotes.markets.size
+    and @high.size == quotes.markets.size
+    and every side, market in quotes.markets {
+      every quote: Price {
+        market.prices.count_of(quote)
+          == @low[side].count_of(quote)
+            + times_on_rows(@rows, side, quotes.precision, quote)
+            + @high[side].count_of(quote)
+      }
+    }
+}
+
 // Chooses how to split the stems, unless `wanted` says.
 pub fn arrange(quotes: Survey, wanted: Split?) -> Layout {
   require quotes.size() > 0
+  claim if quotes.is_exact() { result.holds_exactly(quotes) }
+  claim is_ascending(result.rows)
+  claim every row in result.rows { row.is_sound(quotes.markets.size, result.split) }
+  claim if wanted is some(split) { result.split == split }
 
   sides = quotes.markets.map(market => market.prices.sorted())
   spans = sides.filter_map(prices => ordinary_span(prices, quotes.precision))
@@ -39,6 +78,24 @@ pub fn arrange(quotes: Survey, wanted: Split?) -> Layout {
   }
 
   (first, last) = (scale.row_of(span.lowest), scale.row_of(span.highest))
+  prove every side, prices in sides { is_permutation(prices, quotes.markets[side].prices) }
+  prove every own in spans { own.lowest <= own.highest }
+  prove span.lowest <= span.highest
+  prove first <= last
+  prove if quotes.is_exact() {
+    every prices in sides {
+      every quote in prices { quotes.precision.holds(quote) }
+    }
+  }
+
+  prove if quotes.is_exact() {
+    every prices in sides { is_shared_out(prices, scale, first, last) }
+  } by {
+    prove every prices in sides { is_shared_out(prices, scale, first, last) } by {
+      shared_out(prices, scale, first, last)
+    }
+  }
+
   on_rows = sides.map(prices => prices.filter(quote => first <= scale.row_of(quote) <= last))
   Layout {
     split: scale.split,
@@ -59,6 +116,9 @@ fn nearest_split(span: Span, precision: Precision, target: Int) -> Split {
 // Leaves out the prices beyond Tukey's fences, 1.5 interquartile ranges outside the quartiles.
 // Sellers often quote the very same price, so the fences are never nearer than one stem.
 fn ordinary_span(sorted: [Price], precision: Precision) -> Span? {
+  proved require sorted.is_sorted()
+  claim if result is some(span) { span.lowest <= span.highest }
+
   if sorted.is_empty() { return none }
   depth = (sorted.size - 1) / 4
   (lower, upper) = (sorted[depth].units, sorted[sorted.size - 1 - depth].units)
@@ -68,25 +128,108 @@ fn ordinary_span(sorted: [Price], precision: Precision) -> Span? {
 }
 
 fn fill_rows(sides: [List<Price>], scale: Scale) -> List<Row> {
+  claim is_ascending(result)
+  claim every row in result { row.is_sound(sides.size, scale.split) }
+  claim every side, prices in sides {
+    every quote: Price {
+      times_on_rows(result, side, scale.precision, quote)
+        == prices.count(other => scale.precision.cut(other) == quote)
+    }
+  }
+
   by_row = sides.map(prices => prices.group_by(quote => scale.row_of(quote)))
   var occupied = by_row.flat_map(side => side.keys()).sorted()
   occupied.dedup()
 
-  var rows = List<Row>(), next = occupied[0]
-  for filled in occupied {
-    follows_gap = filled - next > longest_empty_run
-    if follows_gap { next = filled }
-    for number in next..=filled {
-      leaves = by_row.map(side => {
-        (side.get(number) else []).map(quote => Digit(scale.precision.steps(quote) % 10))
-      })
+  prove every side in by_row {
+    every number in side.keys() { number >= 0 }
+  }
 
-      parts = scale.split.parts
-      rows.push(Row { stem: number / parts, part: number % parts, leaves, follows_gap })
+  prove every number in occupied { number >= 0 }
+  numbers = with_empty_rows(occupied)
+  prove every side, prices in sides {
+    every quote in prices { by_row[side].keys().has(scale.row_of(quote)) }
+  }
+
+  prove every prices in sides {
+    every quote in prices { occupied.has(scale.row_of(quote)) }
+  }
+
+  prove every prices in sides {
+    every quote in prices { numbers.has(scale.row_of(quote)) }
+  }
+
+  var rows = List<Row>()
+  for at, number in numbers {
+    invariant rows.size == at
+    invariant every i, row in rows {
+      row.stem * scale.split.parts + row.part == numbers[i]
+        and row.is_sound(sides.size, scale.split)
     }
 
-    next = filled + 1
+    invariant every i, row in rows {
+      every side, prices in sides { row.shows(side, scale, prices, numbers[i]) }
+    }
+
+    follows_gap = at > 0 and numbers[at - 1] < number - 1
+    here = by_row.map(side => side.get(number) else [])
+    prove every side, prices in sides {
+      identical(here[side], prices.filter(quote => scale.row_of(quote) == number))
+    }
+
+    rows.push(scale.row(number, here, follows_gap))
+  }
+
+  prove every side, prices in sides {
+    every quote: Price {
+      times_on_rows(rows, side, scale.precision, quote)
+        == prices.count(other => scale.precision.cut(other) == quote)
+    }
+  } by {
+    rows_share_out(rows, numbers, side, scale, prices)
   }
 
   rows
+}
+
+// Adds the numbers of the rows in between, except where too many in a run are empty.
+fn with_empty_rows(occupied: [Int]) -> List<Int> {
+  proved require is_increasing(occupied) and every number in occupied { number >= 0 }
+  claim is_increasing(result) and every number in result { number >= 0 }
+  claim every number in occupied { result.has(number) }
+
+  var numbers = List<Int>()
+  for at, filled in occupied {
+    invariant is_increasing(numbers) and every number in numbers { number >= 0 }
+    invariant every number in occupied[..at] { numbers.has(number) }
+    invariant if at == 0 { numbers.size == 0 } else { numbers.last() == occupied[at - 1] }
+
+    if numbers.last() is some(previous) and filled - previous - 1 <= longest_empty_run {
+      numbers.append(List.filled_by(filled - previous - 1, empty => previous + 1 + empty))
+    }
+
+    numbers.push(filled)
+  }
+
+  numbers
+}
+
+// `sides` has each market's prices that belong on this row.
+fn Scale.row(self, number: Int, sides: [[Price]], follows_gap: Bool) -> Row {
+  proved require number >= 0
+  proved require every prices in sides {
+    every quote in prices { @row_of(quote) == number }
+  }
+
+  claim result.stem * @split.parts + result.part == number
+  claim result.is_sound(sides.size, @split)
+  claim every side, prices in sides {
+    every quote: Price {
+      @precision.times_on_row(result.stem, result.leaves[side], quote)
+        == prices.count(other => @precision.cut(other) == quote)
+    }
+  }
+
+  leaves = sides.map(prices => prices.map(quote => Digit(@precision.steps(quote) % 10)))
+  Row { stem: number / @split.parts, part: number % @split.parts, leaves, follows_gap }
 }

@@ -57,6 +57,11 @@ pub fn Precision.price(self, stem: Size, leaf: Digit) -> Price? {
   Price.of(Amount.units(try (stem * 10 + leaf).checked_mul(@step)))
 }
 
+// How many of a stem's leaves stand for this price.
+pub spec fn Precision.times_on_row(self, stem: Int, leaves: [Digit], quote: Price) -> Int {
+  leaves.count(leaf => (stem * 10 + leaf) * @step == quote.units)
+}
+
 // Returns a price's stem and leaf as one number, so 4.3 is 43 at a precision of 0.1.
 pub fn Precision.steps(self, price: Price) -> Int { price.units / @step }
 

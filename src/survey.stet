@@ -30,6 +30,13 @@ pub data Source { name: Text, quotes: Survey }
 // The name of the only market, where none is given.
 pub const unnamed = "Unnamed"
 
+// Whether a stem and a leaf can stand for each price exactly.
+pub spec fn Survey.is_exact(self) -> Bool {
+  every market in @markets {
+    every quote in market.prices { @precision.holds(quote) }
+  }
+}
+
 // The number of quotes.
 pub fn Survey.size(self) -> Int { @markets.sum(market => market.prices.size) }
 
