@@ -3,13 +3,54 @@ import ./extremes
 import ./findings { Findings }
 import ./placement
 import ./price { Precision, Price }
-import ./sheet { Row }
+import ./sheet { Row, Sheet }
 import ./survey { Market, Survey }
+
+spec fn times_on_rows(rows: [Row], side: Int, precision: Precision, quote: Price) -> Int {
+  rows.sum(row => precision.times_on_row(row.stem, row.leaves.get(side) else [], quote))
+}
+
+// Whether a market has one price for each leaf and each extreme on its own side, and no others.
+spec fn is_side_of(market: Market, plot: Sheet, side: Int, precision: Precision) -> Bool {
+  plot.names.get(side) == market.name and market.prices.is_sorted() and every quote: Price {
+    market.prices.count_of(quote)
+      == times_on_rows(plot.rows, side, precision, quote)
+        + extremes.times_listed(plot.extremes, side, quote)
+  }
+}
+
+// Whether none of a side's extremes lies among the prices on its rows.
+spec fn has_extremes_apart(plot: Sheet, side: Int, precision: Precision) -> Bool {
+  every other: Price {
+    times_on_rows(plot.rows, side, precision, other) == 0
+      or extremes.lie_beyond(plot.extremes, side, other)
+  }
+}
+
+// Whether `quotes` says all that the plot does, and the plot has nothing out of place.
+spec fn is_reading_of(quotes: Survey, plot: Sheet) -> Bool {
+  plot.key is some(key)
+    and quotes.precision == key.precision
+    and quotes.unit == key.unit
+    and quotes.title == plot.title
+    and quotes.notes == plot.notes
+    and quotes.markets.size == plot.names.size
+    and plot.has_even_rows()
+    and (every list in plot.extremes { list.prices.size == plot.names.size })
+    and (every side, market in quotes.markets { is_side_of(market, plot, side, key.precision) })
+    and (every side in 0..plot.names.size { has_extremes_apart(plot, side, key.precision) })
+    and placement.are_in_place(plot.rows)
+    and placement.never_overlap(plot.rows)
+}
 
 // Adds all that's wrong with the plot to `findings`. Each market's prices come back in order.
 pub fn read(text: Str, edit findings: Findings) -> Survey? {
-  // No price is taken from a plot that has an error.
-  claim if result is not none { not findings.has_errors() }
+  // No price is taken from a plot that has an error, and no plot is refused without one.
+  claim (result is none) == findings.has_errors()
+  claim if result is some(quotes) { quotes.is_exact() }
+  claim if result is some(quotes) {
+    any sheet.read(given, _) returned plot { given == text and is_reading_of(quotes, plot) }
+  }
 
   plot = sheet.read(text, edit findings)
   placement.check_rows(plot.rows, edit findings)
@@ -18,6 +59,19 @@ pub fn read(text: Str, edit findings: Findings) -> Survey? {
   lists = extremes.with_sides(plot.extremes, plot.names.size, edit findings)
   var markets = List<Market>()
   for side, name in plot.names {
+    invariant markets.size == side
+    invariant findings.has_errors()
+      or (placement.are_in_place(plot.rows)
+        and placement.never_overlap(plot.rows)
+        and lists == plot.extremes)
+    invariant findings.has_errors() or every at, market in markets {
+      is_side_of(market, plot, at, key.precision) and has_extremes_apart(plot, at, key.precision)
+    }
+
+    invariant findings.has_errors() or every market in markets {
+      every quote in market.prices { key.precision.holds(quote) }
+    }
+
     on_rows = recover(plot.rows, side, key.precision, edit findings)
     listed = extremes.recover(lists, side, on_rows, key.precision, edit findings)
     markets.push(Market { name, prices: (on_rows + listed).sorted() })
@@ -29,6 +83,15 @@ pub fn read(text: Str, edit findings: Findings) -> Survey? {
 
 // Returns the prices on one side of the rows.
 fn recover(rows: [Row], side: Int, precision: Precision, edit findings: Findings) -> List<Price> {
+  proved require every row in rows { 0 <= side < row.leaves.size }
+  claim findings.error_count() >= (old findings).error_count()
+  claim every quote in result { precision.holds(quote) }
+  claim if not findings.has_errors() {
+    every quote: Price {
+      result.count_of(quote) == times_on_rows(rows, side, precision, quote)
+    }
+  }
+
   var prices = List<Price>()
   for row in rows {
     match row_prices(row, side, precision) {

@@ -41,14 +41,30 @@ pub data Sheet {
   settings_seen: List<Setting> = [],
 }
 
+// Whether each row has leaves for each market, and for no other.
+pub spec fn Sheet.has_even_rows(self) -> Bool {
+  @names.size <= 2 and every row in @rows { 1 <= row.leaves.size == @names.size }
+}
+
+// Whether the key has been read, if its line has been seen.
+spec fn Sheet.has_seen_key(self) -> Bool { @key is not none or not @settings_seen.has(:key) }
+
 // The lines of the form "Name: value".
 pub type Setting = title | key | order | note
 
 // Reads every line that it can, and adds a finding for each of the others.
 pub fn read(text: Str, edit findings: Findings) -> Sheet {
+  claim result.names.size >= 1 and result.has_even_rows()
+  claim result.key is not none or findings.has_errors()
+  claim findings.error_count() >= (old findings).error_count()
+
   var sheet = Sheet {}
   unified = text.replace("\r\n", "\n").replace("\r", "\n")
   for index, line in unified.lines() {
+    invariant sheet.has_even_rows()
+    invariant findings.error_count() >= (old findings).error_count()
+    invariant sheet.has_seen_key() or findings.has_errors()
+
     sheet.read_line(index + 1, survey.tidy(line)) catch mistake {
       findings.add_error(index + 1, mistake.message)
     }
@@ -63,6 +79,9 @@ pub fn read(text: Str, edit findings: Findings) -> Sheet {
 }
 
 fn Sheet.read_line(edit self, line: Int, text: Str) {
+  claim if (old self).has_even_rows() { @has_even_rows() }
+  claim if succeeds and (old self).has_seen_key() { @has_seen_key() }
+
   if text.is_empty() or text == gap or text.starts_with("#") { return }
   if not survey.is_printable(text) {
     fail Mistake { message: "this line has a control character in it" }
@@ -100,6 +119,9 @@ fn Sheet.read_setting(edit self, setting: Setting, value: Str) {
 }
 
 fn Sheet.read_columns(edit self, line: Int, text: Str) {
+  claim if (old self).has_even_rows() { @has_even_rows() }
+  claim @key == old @key and @settings_seen == old @settings_seen
+
   var cells = text.split('|').map(cell => cell.trim())
   if cells.size > 3 {
     fail Mistake { message: "a row has one bar, or two if it's back to back" }
@@ -134,6 +156,20 @@ fn Sheet.read_heading(edit self, center: Str, cells: [Str]) {
 }
 
 fn Sheet.read_row(edit self, line: Int, center: Str, cells: [Str]) {
+  require 1 <= cells.size <= 2
+
+  // One row is added, whose leaves are each cell's own. Of two cells, the first is on the left.
+  claim if fails {
+    @rows == old @rows
+  } else {
+    @rows.last() is some(row)
+      and @rows == old @rows + [row]
+      and row.leaves.size == cells.size
+      and every at, cell in cells {
+        leaves.read(cell, if at < cells.size - 1 { :left } else { :right }) == row.leaves[at]
+      }
+  }
+
   (stem, mark) = @read_label(center)
     else fail Mistake { message: "expected a stem, but found `{center}`" }
   var row = Row { line, stem, mark, leaves: [] }
