@@ -64,6 +64,11 @@ fn extremes_line(end: End, sides: [List<Price>], precision: Precision) -> Line? 
 
 // Puts each side's first word nearest the center.
 fn outward_line(center: Str, words: [List<Text>]) -> Line {
+  require 1 <= words.size <= 2
+  claim result.center == center and result.cells.size == words.size
+  claim result.cells[words.size - 1] == words[words.size - 1].join(" ")
+  claim if words.size == 2 { result.cells[0] == words[0].reversed().join(" ") }
+
   var cells = List<Text>()
   for at, side in leaves.sides(words.size) {
     cells.push(match side {

@@ -70,15 +70,17 @@ type Steps = near(Near) | middling(u8) | far(u16)
 type Near = Int where 35 <= it <= 55
 type Power = Int where 0 <= it <= 12
 
+fn Steps.count(self) -> Int {
+  match self {
+    :near(n) => n
+    :middling(n) => n
+    :far(n) => n
+  }
+}
+
 fn market_from(name: Str, quotes: [Steps], precision: Precision) -> Market {
   prices = quotes.map(quote => {
-    steps: Int = match quote {
-      :near(n) => n
-      :middling(n) => n
-      :far(n) => n
-    }
-
-    precision.price(steps / 10, steps % 10) else panic("it's in range")
+    precision.price(quote.count() / 10, quote.count() % 10) else panic("it's in range")
   })
 
   Market { name, prices: prices.sorted() }
@@ -97,6 +99,88 @@ test "whatever is drawn reads back the same" (
   quotes = Survey { ..sample(), precision, markets }
   var findings = Findings()
   expect reader.read(drawn(quotes, wanted), edit findings) == quotes
+}
+
+// What follows reads a drawing as a person would. It uses none of the program's own code, so that
+// it notices a slip that the reader and the writer share.
+
+// Writes a number of steps as a price, where a step is 10 to `power` millionths.
+fn by_hand(steps: Int, power: Int) -> Text {
+  if power >= 6 { return "{steps * 10.pow(power - 6)}" }
+  per_cedi = 10.pow(6 - power)
+  "{steps / per_cedi}.{(steps % per_cedi).zero_pad(6 - power)}"
+}
+
+table leaves_marked(mark: Str) -> Str {
+  ""   => "0123456789"
+  "L"  => "01234"
+  "H"  => "56789"
+  "*"  => "01"
+  "t"  => "23"
+  "f"  => "45"
+  "s"  => "67"
+  "."  => "89"
+  else => ""
+}
+
+// Returns each market's prices, from the top line down and from the center outward.
+fn read_by_eye(lines: [Str], market_count: Int, power: Int) -> List<List<Text>> {
+  var sides = List.filled(market_count, List<Text>())
+  for line in lines {
+    if line.trim() == "..." { continue }
+    var cells = line.split('|').map(cell => cell.words().list())
+    center = cells.remove(cells.size - 2).join("")
+    expect cells.size == market_count
+    if market_count == 2 { cells[0].reverse() }
+    stem = center.trim_end_chars(ascii_set("LH*tfs."))
+    for side, words in cells {
+      for word in words {
+        if center is "LO" | "HI" {
+          sides[side].push(word)
+        } else {
+          expect word.size == 1 and leaves_marked(center[stem.size..]).contains(word)
+          sides[side].push(by_hand("{stem}{word}".to_int() else panic("no stem in {line}"), power))
+        }
+      }
+    }
+  }
+
+  sides
+}
+
+test "a person who reads the drawing finds each market's prices, in order" (
+  left: List<Steps>?,
+  first: Steps,
+  rest: List<Steps>,
+  power: Power,
+  wanted: Split?,
+) {
+  var sides: List<(Text, List<Steps>)> = [("Wa", [first] + rest)]
+  if left is some(steps) { sides.insert(0, ("Ho", steps)) }
+  expected = sides.map(
+    ((_, steps)) => steps.map(quote => quote.count()).sorted().map(count => by_hand(count, power))
+  )
+  markets = sides.map(
+    ((name, steps)) => market_of(name, steps.map(quote => by_hand(quote.count(), power)).join(" "))
+  )
+  text = drawn(Survey { ..survey_of(by_hand(1, power), []), unit: "cedis", markets }, wanted)
+  lines = text.lines()
+
+  stem = lines[0].words().get(if left is none { 1 } else { 3 })?.to_int() else panic("no key")
+  (two, five) = (by_hand(stem * 10 + 2, power), by_hand(stem * 10 + 5, power))
+  expect lines[0]
+    == if left is none {
+      "Key: {stem} | 5 = {five} cedis"
+    } else {
+      "Key: 2 | {stem} | 5 = {two} and {five} cedis"
+    }
+
+  expect lines[2].words().list().join("") == if left is none { "|Wa" } else { "Ho||Wa" }
+  expect read_by_eye(lines[3..], sides.size, power) == expected
+
+  // The bars line up.
+  bars = lines[2..].filter_map(line => line.find('|').map(at => (at, line.find_last('|'))))
+  expect bars.all(own => own == bars[0])
 }
 
 test "a damaged plot is either refused with an error, or can be drawn again" {
