@@ -134,9 +134,18 @@ pub fn combine(sources: [Source], asked: Precision?) -> Combined {
     is_pool_of(result.quotes.markets, markets_of(sources), result.quotes.precision)
   }
 
+  // Unless a precision is asked for, no price changes at all.
+  claim if succeeds and asked is none and every source in sources { source.quotes.is_exact() } {
+    every market in result.quotes.markets {
+      is_permutation(market.prices, survey.quoted_at(markets_of(sources), market.name))
+    }
+  }
+
+  claim if succeeds { result.quotes.is_exact() }
+
   shared_unit = common_unit(sources)
   precision = common_precision(sources, asked)
-  losses = sources.flat_map(source => loss.describe(source, precision))
+  losses = list_losses(sources, precision)
   if asked is none and sources.any(source => source.quotes.precision != precision) {
     fail Refusal {
       message: "the plots differ in precision. To accept this loss, add --precision {precision}",
@@ -153,7 +162,35 @@ pub fn combine(sources: [Source], asked: Precision?) -> Combined {
     notes: sources.flat_map(source => source.quotes.notes) + losses,
   }
 
+  prove if asked is none and every source in sources { source.quotes.is_exact() } {
+    every market in quotes.markets {
+      is_permutation(market.prices, survey.quoted_at(markets_of(sources), market.name))
+    }
+  } by {
+    nothing_is_cut(quotes.markets, sources, precision)
+  }
+
   Combined { quotes, losses }
+}
+
+fn list_losses(sources: [Source], precision: Precision) -> List<Text> {
+  claim result == sources.flat_map(source => loss.describe(source, precision))
+  claim every source in sources {
+    source.quotes.precision == precision or loss.lists_every_change(result, source, precision)
+  }
+
+  losses = sources.flat_map(source => loss.describe(source, precision))
+  prove every source in sources {
+    every line in loss.describe(source, precision) { losses.has(line) }
+  }
+
+  prove every source in sources {
+    if source.quotes.precision != precision { loss.lists_every_change(losses, source, precision) }
+  } by {
+    loss.more_lines_still_list(loss.describe(source, precision), losses, source, precision)
+  }
+
+  losses
 }
 
 fn common_unit(sources: [Source]) -> Text {
@@ -188,6 +225,9 @@ fn common_precision(sources: [Source], asked: Precision?) -> Precision {
 // Markets keep the order, and the spelling, that they first appear in.
 fn pool(markets: [Market], precision: Precision) -> List<Market> {
   claim is_pool_of(result, markets, precision)
+  claim every market in result {
+    every quote in market.prices { precision.holds(quote) }
+  }
 
   by_name = markets.group_by(market => survey.name_key(market.name))
   prove every weeks in by_name.values() {

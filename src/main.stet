@@ -62,6 +62,13 @@ table Stop    | exit_code: u8 {
   output_lost | 3
 }
 
+// Whatever is drawn or compared is what `gather` returned, so its rules hold for every command.
+claim before writer.draw(quotes, _) {
+  last gather returned gathered and quotes == Survey { ..gathered, title: quotes.title }
+}
+
+claim before compare.report(quotes) { last gather returned gathered and quotes == gathered }
+
 fn tell(message: Str) { io.print_error(printf.replace_control_chars(message)) }
 
 fn stop(reason: Stop, message: Str) -> Stop {
@@ -106,6 +113,9 @@ fn load_list(file: cli.FileOrDash, unit: Str, precision: Precision?) -> Source {
 
 // Reads every plot, so that all of their mistakes are reported in one run.
 fn load_all(files: Files) -> List<Source> {
+  // No plot is left out. If one has an error, nothing is used.
+  claim if succeeds { result.size == files.size }
+
   for at, file in files {
     if files[..at].any(earlier => is_same_input(earlier, file)) {
       fail stop(:refused, "{source_name(file)} is given twice, which would double its quotes")
@@ -129,6 +139,16 @@ fn is_same_input(a: cli.FileOrDash, b: cli.FileOrDash) -> Bool {
 
 // Combines the named markets, in the order of `names`, and reports any detail that's lost.
 fn gather(sources: [Source], names: [Text], precision: Precision?) -> Survey {
+  // Only the order of the markets differs from what choosing and combining give.
+  claim if succeeds {
+    combine.select(sources, names) returns chosen
+      and combine.combine(chosen, precision) returns pooled
+      and is_permutation(result.markets, pooled.quotes.markets)
+      and result == Survey { ..pooled.quotes, markets: result.markets }
+  }
+
+  claim if succeeds { result.is_exact() }
+
   var combined = combine.combine(combine.select(sources, names), precision) catch refusal {
     reason = stop(:refused, refusal.message)
     for line in refusal.details { tell(line) }

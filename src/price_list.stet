@@ -20,6 +20,9 @@ pub fn write(quotes: Survey) -> Text {
 
 // A list has no key, so it gets the precision `coarsest`, or a finer one if a price needs it.
 pub fn read(text: Str, coarsest: Precision, edit findings: Findings) -> Survey? {
+  // No price is taken from a list that has an error, and none is finer than the precision.
+  claim if result is some(quotes) { not findings.has_errors() and quotes.is_exact() }
+
   markets = read_markets(text, edit findings) catch e {
     findings.add_error(e.line, e.kind.message().text())
     return none

@@ -15,6 +15,7 @@ type Line { center: Text, cells: List<Text> }
 
 pub fn draw(quotes: Survey, plan: Layout) -> Text {
   require 1 <= quotes.markets.size <= 2
+  proved require plan.holds_exactly(quotes)
   claim reads_back(result, quotes)
 
   var text = ""

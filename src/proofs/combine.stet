@@ -38,3 +38,31 @@ proof fn narrowing_keeps_name(markets: [Market], names: [Text], name: Text) {
     prove if last.is_named(name) { names.any(other => last.is_named(other)) }
   }
 }
+
+proof fn nothing_is_cut(pooled: [Market], sources: [Source], precision: Precision) {
+  require is_pool_of(pooled, markets_of(sources), precision)
+  require every source in sources {
+    source.quotes.is_exact() and source.quotes.precision == precision
+  }
+
+  claim every market in pooled {
+    is_permutation(market.prices, survey.quoted_at(markets_of(sources), market.name))
+  }
+
+  prove every week in markets_of(sources) {
+    every quote in week.prices { precision.holds(quote) }
+  }
+
+  prove every market in pooled {
+    every quote in survey.quoted_at(markets_of(sources), market.name) {
+      precision.cut(quote) == quote
+    }
+  }
+
+  prove every market in pooled {
+    identical(
+      survey.quoted_at(markets_of(sources), market.name).map(quote => precision.cut(quote)),
+      survey.quoted_at(markets_of(sources), market.name),
+    )
+  }
+}
