@@ -165,3 +165,93 @@ test "a key's unit doesn't swallow rows, digits or a second key" {
   text = each("Key: 0 | 5 = 5\u{202f}000", "Key: 4 | 5 = 4.5 and 3 | 4 = 43")
   expect findings_in(text) is [finding] and finding.starts_with("p:1: error: ")
 }
+
+// The rest of this file writes plots as a collector would, with none of the program's own code.
+
+table Style      | marks: Str  | width: Int {
+  plain          | "_"         | 10
+  letters        | "L H"       | 5
+  star_and_dot   | "* ."       | 5
+  second_starred | "_ *"       | 5
+  signs          | "- +"       | 5
+  twice          | "_ _"       | 5
+  words          | "* t f s ." | 2
+  five_times     | "_ _ _ _ _" | 2
+}
+
+type OnRows = Int where 20 <= it <= 49
+type Low = Int where 0 <= it <= 19
+type High = Int where 50 <= it <= 999
+type Stall { low: List<Low>, on_rows: List<OnRows>, high: List<High> }
+
+type Collected { left: Stall?, right: Stall, style: Style, is_spaced: Bool, in_tenths: Bool }
+
+// A quote that's written on the row where `on` belongs.
+type Slip { quote: OnRows, on: OnRows, is_left: Bool }
+
+fn Collected.price_text(self, steps: Int) -> Text {
+  if @in_tenths { "{steps / 10}.{steps % 10}" } else { "{steps}" }
+}
+
+fn Collected.line(self, center: Str, cell: fn(Stall, Bool) -> List<Text>, between: Str) -> Text {
+  before = if @left is some(stall) { "{cell(stall, true).reversed().join(between)} | " } else { "" }
+  "{before}{center} | {cell(@right, false).join(between)}\n"
+}
+
+// The rows begin on line 4.
+fn Collected.written(self, slip: Slip? = none) -> Text {
+  var text = "Key: 4 | 5 = {@price_text(45)}\n"
+  text += if @left is none { "| Wa\n" } else { "Ho | | Wa\n" }
+  text += @line("LO", (stall, _) => stall.low.map(steps => @price_text(steps)), " ")
+  marks = @style.marks.words().map(mark => mark.replace("_", ""))
+  for first in 20..50 by @style.width {
+    end = first + @style.width
+    text += @line(
+      "{first / 10}{marks[first % 10 / @style.width]}",
+      (stall, is_left) => {
+        var digits = stall.on_rows.filter(steps => first <= steps < end).map(steps => steps % 10)
+        if slip is some(stray) and stray.is_left == is_left and first <= stray.on < end {
+          digits.push(stray.quote % 10)
+        }
+
+        digits.sorted().map(digit => "{digit}")
+      },
+      if @is_spaced { " " } else { "" },
+    )
+  }
+
+  text + @line("HI", (stall, _) => stall.high.map(steps => @price_text(steps)), ", ")
+}
+
+fn Collected.market(self, name: Str, stall: Stall) -> Market {
+  var all = List<Int>()
+  for steps in stall.low { all.push(steps) }
+  for steps in stall.on_rows { all.push(steps) }
+  for steps in stall.high { all.push(steps) }
+  market_of(name, all.sorted().map(steps => @price_text(steps)).join(" "))
+}
+
+test "a plot in any notation gives back what was collected" (plot: Collected) {
+  var expected = [plot.market("Wa", plot.right)].list()
+  if plot.left is some(stall) { expected.insert(0, plot.market("Ho", stall)) }
+  var findings = Findings()
+  expect read(plot.written(), edit findings)?.markets == expected
+  expect findings.all == []
+}
+
+test "a stray digit is pointed out on its own line, unless that row can hold it" (
+  plot: Collected,
+  slip: Slip,
+) {
+  is_left = slip.is_left and plot.left is not none
+  width = plot.style.width
+  (leaf, lowest) = (slip.quote % 10, slip.on % 10 / width * width)
+  side = if is_left { "left" } else { "right" }
+  range = "{lowest} to {lowest + width - 1} of stem {slip.on / 10}"
+  expect findings_in(plot.written(Slip { ..slip, is_left }))
+    == if lowest <= leaf < lowest + width {
+      []
+    } else {
+      [wrong_row(4 + (slip.on - 20) / width, "{leaf} on the {side}", range)]
+    }
+}
