@@ -225,3 +225,85 @@ test "redrawn weeks hold the prices that a simple model expects" (first: Week, s
     }
   })
 }
+
+type Town = ho | wa | yeji
+type Spelling = lower | upper
+
+// A week's plot whose two markets are any two of the towns.
+type Visit { week: Week, left: Town, right: Town, spelling: Spelling } where left != right
+type Visits = List<Visit> where 1 <= it.size <= 3
+
+fn Visit.written(self) -> Text {
+  heading = "{@left.name} | | {@right.name}\n"
+  (if @spelling == :upper { heading.upper_ascii() } else { heading }) + @week.written()
+}
+
+fn Visit.has(self, town: Town) -> Bool { @left == town or @right == town }
+
+// Returns a town's prices in order, cut to `step`.
+fn cedis_at(town: Town, visits: [Visit], step: Int) -> List<Int> {
+  var prices = List<Int>()
+  for visit in visits {
+    if not visit.has(town) { continue }
+    worth = if visit.week.in_tens { 10 } else { 1 }
+    for steps in if visit.left == town { visit.week.left } else { visit.week.right } {
+      prices.push(steps * worth / step * step)
+    }
+  }
+
+  prices.sorted()
+}
+
+fn table_row(town: Town, prices: [Int]) -> Text {
+  doubled = prices[(prices.size - 1) / 2] + prices[prices.size / 2]
+  median = "{doubled / 2}" + if doubled % 2 == 1 { ".5" } else { "" }
+  "{town.name} {prices.size} {prices[0]} {median} {prices[prices.size - 1]}"
+}
+
+test "chosen markets keep their own prices, whichever plots and sides they're on" (
+  visits: Visits,
+  first: Town,
+  second: Town?,
+) with scenarios {
+  var towns = [first].list()
+  if second is some(town) { _ = towns.push_unique(town) }
+  used = visits.filter(visit => towns.any(town => visit.has(town)))
+  is_mixed = used.any(visit => visit.week.in_tens) and used.any(visit => not visit.week.in_tens)
+  step = if is_mixed { 10 } else { 1 }
+
+  var listed = "market,price\n", table_rows = List<Text>()
+  for town in towns {
+    prices = cedis_at(town, used, step)
+    for cedis in prices { listed += "{town.name},{cedis}\n" }
+    if not prices.is_empty() { table_rows.push(table_row(town, prices)) }
+  }
+
+  with_tool(() => {
+    var arguments = towns.map(town => "-m {town.name}").join(" ")
+    for at, visit in visits {
+      scenarios.write_file("visit{at}", visit.written())
+      arguments += " visit{at}"
+    }
+
+    is_missing = towns.any(town => not visits.any(visit => visit.has(town)))
+    if is_mixed or is_missing or table_rows.is_empty() {
+      for command in ["redraw", "compare"] {
+        unasked = run_command("{command} {arguments}")
+        expect unasked.exit_code == 1 and unasked.stdout == ""
+        expect unasked.stderr.contains("\nCutting visit") == (is_mixed and not is_missing)
+      }
+    }
+
+    if is_missing or table_rows.is_empty() { return }
+    if is_mixed { arguments += " --precision 10" }
+    drawn = run_command("redraw {arguments}").stdout
+    expect run_command("prices -", input: drawn).stdout.lower_ascii() == listed
+
+    compared = run_command("compare {arguments}").stdout
+    shown =
+      compared.lines()[1..=table_rows.size].map(line => line.words().list().join(" ").lower_ascii())
+    expect shown.sorted() == table_rows.sorted()
+    expect drawn.contains("Note: Cutting") == is_mixed
+      and compared.contains("Note: Cutting") == is_mixed
+  })
+}
