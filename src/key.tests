@@ -21,6 +21,7 @@ test "the words around the price are its unit" {
   expect read("4 | 5 = GH₵4.50  per kg") == key_of("0.1", "GH₵ per kg")
   expect read("2 | 4 | 5 = 42 and 45 cedis") == key_of("1", "cedis")
   expect read("2 | 4 | 5 = GHS 42 and GHS 45 a tin") == key_of("1", "GHS a tin")
+  expect read("2 | 4 | 5 = 42 cedis a tin and 45") == key_of("1", "cedis a tin")
 }
 
 test "the left leaf of a back-to-back key follows the stem" {
@@ -36,12 +37,14 @@ test "a key that doesn't settle the precision or the unit is refused" {
 }
 
 test "part of a number is never taken for a unit" {
-  meaning = each(".5", "-5", "5 000", "5,000", "0,5")
+  meaning = each(".5", "-5", "−5", "5 000", "5,000", "0,5")
   expect refusal("0 | 5 = {meaning}") == "`{meaning}` {price.refusal}"
 }
 
 test "a malformed key is shown the form" {
-  expect refusal(each("", "4 | 5", "45 = 45", "4 | 55 = 455", "4 | 5 =", "2 | 4 | 5 = 42")) == form
+  expect refusal(
+    each("", "4 | 5", "45 = 45", "4 | 55 = 455", "4 | 05 = 45", "4 | 5 =", "2 | 4 | 5 = 42")
+  ) == form
 }
 
 test "a unit's final full stop is dropped, whichever side of the price it's on" {
@@ -55,4 +58,9 @@ test "any key that's accepted is written so that it reads back the same" {
   around = "{each(pieces)}{each(pieces)}45{each(pieces)}"
   found = read(each("4 | 5 = {around}", "2 | 4 | 5 means 42 and {around}")) catch _ { return }
   for is_back_to_back in [false, true] { expect read(found.write(4, is_back_to_back)) == found }
+}
+
+test "a unit that a key couldn't give back isn't one" {
+  expect is_unit(each("", "cedis per  kg", "GH₵ a 5 kg bag"))
+  expect not is_unit(each("cedis.", "000 cedis", "a | b", "cedis\u{1b}"))
 }

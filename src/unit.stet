@@ -19,3 +19,5 @@ pub fn fuller(a: Str, b: Str) -> Text? {
 
 expect is_same("GH₵ per kg", "Cedis  per KG")
 expect not is_same("cedis", each("pesewas", "cedis per kg", ""))
+expect is_same("{each("cedi", "GHS", "GH₵", "GH¢", "₵")} a tin", "cedis a tin")
+expect not is_same("cedis per kg", each("kg per cedi", "cedis per g", "cedis"))
