@@ -63,3 +63,11 @@ test "units aren't mixed" {
     ..,
   }
 }
+
+test "each title is kept, once" {
+  sources = ["May", "", "June", "May"].map(title => {
+    Source { name: "week", quotes: Survey { ..survey_of("1", ["41"]), title } }
+  })
+
+  expect combine(sources, none).quotes.title == "May; June"
+}

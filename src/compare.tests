@@ -25,3 +25,8 @@ test "markets are ranked by median, whatever their extremes" {
 test "a market with no quotes isn't the cheapest" {
   expect report(survey_of("1", ["", "7"])).ends_with("\nThe median at B is 7.\nA has no quotes.\n")
 }
+
+test "each market is measured from the cheapest" {
+  expect report(survey_of("1", ["9", "2", "5"]))
+    .ends_with("At C it's 3 higher than at B.\nAt A it's 7 higher than at B.\n")
+}

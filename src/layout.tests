@@ -61,3 +61,7 @@ test "the rows reach 1.5 interquartile ranges beyond the quartiles, or one stem,
   beyond = arrange(survey_of("1", ["{lowest - 1} {middle} {highest + 1}"]), :fifths)
   expect beyond.low == [prices_of("{lowest - 1}")] and beyond.high == [prices_of("{highest + 1}")]
 }
+
+test "of four prices, the lowest and the highest are the quartiles" {
+  expect layout_of(["41 42 43 90"]).high == [[]]
+}

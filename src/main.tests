@@ -179,6 +179,53 @@ test "a loss stays on record through a second redraw, whatever its file is calle
   })
 }
 
+test "a plot that's given twice is refused, wherever it comes" with scenarios {
+  with_tool(() => {
+    expect run_command("compare week third week")
+      == refused("week is given twice, which would double its quotes")
+    expect run_command("compare - week -", input: week)
+      == refused("standard input is given twice, which would double its quotes")
+  })
+}
+
+test "nothing is drawn from a list with a faulty line" with scenarios {
+  with_tool(() => {
+    stderr = "standard input:2: error: `4O` {price.refusal}\n"
+    expect run_command("draw -", input: "41\n4O\n43") == CommandResult { exit_code: 1, stderr }
+  })
+}
+
+test "draw reports no loss if the precision that's asked for holds every price" with scenarios {
+  with_tool(() => {
+    expect run_command("draw - --precision 10 --split whole", input: "400\n450")
+      == CommandResult { stdout: "Key: 4 | 5 = 450\n\n4 | 0 5\n" }
+  })
+}
+
+test "a title's and a unit's spacing is tidied" with scenarios {
+  with_tool(() => {
+    drawn = run_command("draw - --title ' Week  1' --unit 'cedis  a tin '", input: "41")
+    expect drawn.stdout.starts_with("Title: Week 1\nKey: 4 | 5 = 45 cedis a tin\n")
+  })
+}
+
+test "a file's name can't add a row to a plot, and no name reaches the terminal raw"
+    with scenarios {
+  with_tool(() => {
+    scenarios.write_file("a\n4 | 7", fine_week)
+    drawn = run_command("redraw 'a\n4 | 7' --precision 1")
+    expect drawn.stdout.ends_with("\nNote: a\u{fffd}4 | 7, Ho: 41.9 to 41\n")
+    expect run_command("redraw week -m 'a\nb'") == refused("there's no market called `a\u{fffd}b`")
+  })
+}
+
+test "a plot that just fills a page gets no advice" with scenarios {
+  with_tool(() => {
+    input = List.filled_by(50, stem => "{stem}1\n").join("")
+    expect run_command("draw -", input: input).stderr == ""
+  })
+}
+
 type Steps = Int where 0 <= it <= 60
 type Week { left: List<Steps>, right: List<Steps>, in_tens: Bool }
 

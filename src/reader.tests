@@ -166,6 +166,39 @@ test "a key's unit doesn't swallow rows, digits or a second key" {
   expect findings_in(text) is [finding] and finding.starts_with("p:1: error: ")
 }
 
+test "digits aren't dropped as part of a gap or a comment" {
+  expect findings_for("4 | 1\n" + each("... 5 | 2", "5 | 2 # late")) is [finding]
+    and finding.starts_with("p:2: error: ")
+}
+
+test "a heading's cell is only a caption when the center says Stem" {
+  expect markets_in("Leaves | stem | Leaves\n1 | 4 |").map(market => market.name)
+    == ["Left", "Right"]
+  expect markets_in("| Leaf\n4 | 1") == [market_of("Leaf", "41")]
+}
+
+test "a mark by itself continues the stem just above it" {
+  expect markets_in("3L | 1\nH | 6\n4L | 2\nH | 7") == [market_of("Unnamed", "31 36 42 47")]
+}
+
+test "a short unmarked plot is read as halves if fifths fit no better" {
+  expect findings_for("4 | 0\n4 | 1") == [wrong_row(2, "1 on the right", "5 to 9 of stem 4")]
+}
+
+test "an extreme may equal the nearest price on the rows" {
+  expect markets_in("Low: 45\n4 | 5 8\nHigh: 48") == [market_of("Unnamed", "45 45 48 48")]
+}
+
+test "a plot that says it's sorted is checked for order" {
+  expect findings_for("4 | 8 0\nOrder: sorted") is [finding]
+    and finding.starts_with("p:1: warning: ")
+}
+
+test "findings come in the order of their lines, however those end" {
+  found = findings_in(["4L | 7", "4H | x", "5L | 9"].join(each("\n", "\r\n", "\r")))
+  expect found.map(finding => finding.cut(' ').0) == ["p:", "p:1:", "p:2:", "p:3:"]
+}
+
 // The rest of this file writes plots as a collector would, with none of the program's own code.
 
 table Style      | marks: Str  | width: Int {
