@@ -68,7 +68,6 @@ pub fn select(sources: [Source], names: [Text]) -> List<Source> {
 
   var chosen = copy sources
   for at, edit source in chosen {
-    invariant chosen.size == sources.size
     invariant every i in 0..at { identical(chosen[i], narrowed(sources[i], names)) }
     invariant every i in at..sources.size { identical(chosen[i], sources[i]) }
 
@@ -78,7 +77,6 @@ pub fn select(sources: [Source], names: [Text]) -> List<Source> {
   prove identical(chosen, sources.map(source => narrowed(source, names)))
 
   chosen.retain(source => not source.quotes.markets.is_empty())
-  prove identical(chosen, chosen_from(sources, names))
   prove every name in names {
     survey.quoted_at(markets_of(chosen), name) == survey.quoted_at(markets_of(sources), name)
   } by {
@@ -180,9 +178,6 @@ fn list_losses(sources: [Source], precision: Precision) -> List<Text> {
   }
 
   losses = sources.flat_map(source => loss.describe(source, precision))
-  prove every source in sources {
-    every line in loss.describe(source, precision) { losses.has(line) }
-  }
 
   prove every source in sources {
     if source.quotes.precision != precision { loss.lists_every_change(losses, source, precision) }

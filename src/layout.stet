@@ -199,11 +199,7 @@ fn with_empty_rows(occupied: [Int]) -> List<Int> {
   claim every number in occupied { result.has(number) }
 
   var numbers = List<Int>()
-  for at, filled in occupied {
-    invariant is_increasing(numbers) and every number in numbers { number >= 0 }
-    invariant every number in occupied[..at] { numbers.has(number) }
-    invariant if at == 0 { numbers.size == 0 } else { numbers.last() == occupied[at - 1] }
-
+  for filled in occupied {
     if numbers.last() is some(previous) and filled - previous - 1 <= longest_empty_run {
       numbers.append(List.filled_by(filled - previous - 1, empty => previous + 1 + empty))
     }

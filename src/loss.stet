@@ -76,9 +76,6 @@ fn wrap(start: Str, changes: [Text]) -> List<Text> {
 
   var lines = List<Text>()
   for first in 0..changes.size by changes_per_line {
-    invariant every at in 0..min(first, changes.size) { mentions(lines, start, changes[at]) }
-    invariant lines.is_empty() == (first == 0)
-
     lines.push(line_of(start, changes[first..].first_items(changes_per_line)))
   }
 

@@ -129,7 +129,6 @@ fn place_by_marks(rows: [Row]) -> Placement {
 
   var possible = copy split.notations
   for at, row in rows {
-    invariant possible.size > 0
     invariant every notation in possible {
       split.notations.has(notation)
         and every i in 0..at { notation.part_of(rows[i].mark) is not none }

@@ -61,7 +61,6 @@ pub fn read(text: Str, edit findings: Findings) -> Sheet {
   var sheet = Sheet {}
   unified = text.replace("\r\n", "\n").replace("\r", "\n")
   for index, line in unified.lines() {
-    invariant sheet.has_even_rows()
     invariant findings.error_count() >= (old findings).error_count()
     invariant sheet.has_seen_key() or findings.has_errors()
 

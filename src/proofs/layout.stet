@@ -16,10 +16,6 @@ spec fn Row.shows(self, side: Int, scale: Scale, prices: [Price], number: Int) -
   }
 }
 
-proof fn cutting_keeps_row(scale: Scale, quote: Price) {
-  claim scale.row_of(scale.precision.cut(quote)) == scale.row_of(quote)
-}
-
 proof fn only_own_row_has(scale: Scale, prices: [Price], number: Int, quote: Price) {
   claim prices
       .filter(other => scale.row_of(other) == number)
@@ -32,8 +28,6 @@ proof fn only_own_row_has(scale: Scale, prices: [Price], number: Int, quote: Pri
 
   prove every other in prices {
     scale.row_of(scale.precision.cut(other)) == scale.row_of(other)
-  } by {
-    cutting_keeps_row(scale, other)
   }
 }
 
@@ -59,7 +53,6 @@ proof fn counted_once(
     last = rows.size - 1
     counted_once(rows[..last], numbers[..last], side, scale, prices, quote)
     only_own_row_has(scale, prices, numbers[last], quote)
-    prove not numbers[..last].has(numbers[last])
   }
 }
 
@@ -70,12 +63,6 @@ proof fn rows_share_out(rows: [Row], numbers: [Int], side: Int, scale: Scale, pr
   claim every quote: Price {
     times_on_rows(rows, side, scale.precision, quote)
       == prices.count(other => scale.precision.cut(other) == quote)
-  }
-
-  prove every other in prices {
-    scale.row_of(scale.precision.cut(other)) == scale.row_of(other)
-  } by {
-    cutting_keeps_row(scale, other)
   }
 
   prove every quote: Price {

@@ -5,12 +5,6 @@ proof fn rows_in_place_never_overlap(rows: [Row], placement: Placement) {
   require every at in 0..rows.size { placement.mistakes_at(rows, at) == 0 }
   claim never_overlap(rows)
 
-  prove every at, row in rows {
-    every side in row.leaves {
-      every leaf in side { placement.split.part_of(leaf) == placement.parts[at] }
-    }
-  }
-
   prove every at in 1..rows.size {
     (rows[at - 1].stem, placement.parts[at - 1]) < (rows[at].stem, placement.parts[at])
   }
