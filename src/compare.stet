@@ -24,6 +24,11 @@ fn median(sorted: [Price]) -> Median {
 
 fn standing(market: Market) -> Standing? {
   claim (result is none) == market.prices.is_empty()
+  claim if result is some(own) {
+    own.name == market.name
+      and own.sorted == market.prices.sorted()
+      and own.median == median(own.sorted)
+  }
 
   // At least half of the quotes are at or below the median, and at least half at or above it.
   claim if result is some(own) {
