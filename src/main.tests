@@ -51,6 +51,7 @@ test "input that can't be read ends the run with 2" with scenarios {
     expect run_command("prices -", input: [0xff])
       == CommandResult { exit_code: 2, stderr: "stemplot: standard input: it isn't UTF-8 text\n" }
     expect run_command("check").exit_code == 2
+    expect run_command("compare week week/x").exit_code == 2
   })
 }
 
