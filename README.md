@@ -63,13 +63,32 @@ A plot is a text file like the one drawn above. Its columns needn't line up, and
 A digit that its split row can't hold is an error, and so is a row out of order, or an extreme that lies among its market's other prices. A digit out of order in its row is a warning. If you write digits as they're quoted, add the line `Order: unsorted`. A stray digit that happens to fit where it landed can't be caught.
 
 ## What's proved, and what's tested
-Proved for every input:
-- Each digit on one side of a row becomes one leaf, read outward on the left. Each leaf becomes one price, at a precision that makes the key's example true, unless the price would pass 11 digits.
-- Given which half or fifth of its stem a row is, there's one error for each digit that it can't hold. A plot with an error yields no prices.
-- Putting one market's weeks together keeps the number of quotes, and keeps each price as many times if none needs cutting.
-- Plots of different precision are only combined if a precision was asked for, and never at a finer one than was recorded. Each plot that's cut gets a note, and the prices that change are counted exactly.
-- A median is the middle price, or exactly halfway between the middle two. At least half of the quotes are at or below it, and at least half at or above it.
+Each part says what's proved for every input, and then where that proof stops. The proofs cover the runs that finish, and don't rule out a crash.
 
-Checked on every run: before a plot is printed, it's read back, and has to give each market exactly the prices that it was drawn from, with no error or warning.
+**Reading a plot**
+- Proved: each digit on one side of a row becomes one leaf, read outward on the left. Each market gets one price for each leaf and each extreme on its own side, and no others. A leaf's price is its stem and digit at the key's precision, which is chosen to make the key's example true.
+- Proved: a plot yields no prices just when an error was found in it. When several plots are loaded, none is skipped.
+- Only tested: taking a file apart into its key, heading, rows, cells and extremes, and taking the key apart. That a correct plot is accepted is tested on generated plots in every notation.
 
-Only tested: taking a file apart into its key, rows and extremes; working out how its rows are split; matching the names of markets and units; choosing the rows and extremes to draw; CSV; and the wording and printing of reports, including the list of lost detail.
+**Misplaced digits**
+- Proved: rows are split as their marks say, or are counted off in turn if they have none, or else the plot is refused. Every row is then checked, with one error for each digit that it can't hold, and one if it's out of order.
+- Proved: in a plot that's accepted, each price on a row is lower than all those on the rows below it, and no extreme lies among the prices on its market's rows.
+- Only tested: which half or fifth each mark stands for, which way is chosen when a short plot fits several, the warning about a digit out of order, and each message's words and line number.
+
+**Combining plots**
+- Proved: choosing markets and pooling weeks gives each chosen market all of its own quotes, as many times as they were quoted, and no others. No price changes unless `--precision` is given, and then it only loses its finer digits.
+- Proved: plots are combined just when their units match, and they either share a precision or none is coarser than the one that was asked for.
+- Proved: each plot that's cut gets a note that counts the quotes that change. Every price that changes is listed with its file, its market and how often it was quoted. The plots' earlier notes are kept.
+- Proved: the prices, unit and notes that are drawn or compared are the ones that combining gave.
+- Only tested: whether two names, or two units, are the same; the wording of the list of lost detail, and that it names no price that didn't change; showing that list with a refusal; and noticing a file that's given twice.
+
+**Drawing**
+- Proved: the layout puts each quote in exactly one place on its own market's side, either on a row that can hold it or among the extremes, and adds none. Its rows go upward.
+- Checked on every run, and not proved: before the text is printed, it's read back. It has to give the same markets, prices, precision, unit, title and notes, with no error or warning.
+- Only tested: that a person would read the text as the program does, by a test that has its own reader; and choosing the number of rows, the extremes and the gaps.
+
+**Medians**
+- Proved: a market's median is its middle price, or exactly halfway between the middle two. At least half of its quotes are at or below it, and at least half at or above it.
+- Only tested: ranking the markets, the differences between them, and printing the report.
+
+Reading and writing CSV, writing a price as text, the exit codes, and how each command passes its files and options to these parts are only tested. `redraw` and `compare` are also tested from end to end against a simple model, and the built program is run on 200,000 quotes.
