@@ -28,3 +28,14 @@ test "every faulty line is reported" {
   expect read("4,50\nHo,1,250\nHo,free\nHo,4\n\"", Precision.ones(), edit findings) is none
   expect findings.all.filter_map(finding => finding.line) == [1, 2, 3, 5]
 }
+
+fn findings_in(text: Str) -> List<Text> {
+  var findings = Findings()
+  _ = read(text, Precision.ones(), edit findings)
+  findings.describe("list")
+}
+
+test "a comma in a number doesn't start a new column" {
+  line = each("GH₵1,250", "Makola\t1,250", "Ho;4,50")
+  expect findings_in(line) is [finding] and finding.starts_with("list:1: error: ")
+}
