@@ -39,3 +39,20 @@ test "a comma in a number doesn't start a new column" {
   line = each("GH₵1,250", "Makola\t1,250", "Ho;4,50")
   expect findings_in(line) is [finding] and finding.starts_with("list:1: error: ")
 }
+
+type Digits = Int where 0 <= it <= 9999
+
+test "no part of a number is taken for a price, whatever is in front of it" (a: Digits, b: Digits) {
+  heading = each("", "price\n", "market,price\nHo,4\nprice\n")
+  before = each("", "GH₵", "GHS ", "Ho ", "Ho\t", "Ho;", "Ho,", "Ho,GH₵")
+  expect findings_in("{heading}{before}{a},{b}{each("", ".50")}") is [finding]
+    and finding.starts_with("list:{heading.count("\n") + 1}: error: ")
+}
+
+test "a market's name can end in a digit, if the list shows where the price begins" (
+  number: Digits,
+  cedis: Digits,
+) {
+  quotes = Survey { ..survey_of("1", []), markets: [market_of("Stall {number}", "{cedis}")] }
+  expect listed(each(write(quotes), "Stall {number}, {cedis}")) == quotes
+}
