@@ -27,4 +27,5 @@
 - The rows reach every price within 1.5 interquartile ranges of its market's quartiles, or within one stem if that's farther. Prices beyond the rows are listed as extremes.
 - More than ten empty rows in a run are drawn as `...`.
 - A list of prices has no key, so `draw` uses steps of 1, or finer ones if a price needs them. Final zeros don't count, so 4.50 takes steps of 0.1.
+- In a list, a comma between two digits only separates a market from its price under the heading `market,price`. Without that, `Stall 1,250` is refused, and `Stall 1, 250` is read.
 - `prices` puts a `'` before a market's name that a spreadsheet would run as a formula, and `draw` takes it off again.

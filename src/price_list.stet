@@ -38,10 +38,24 @@ pub fn read(text: Str, coarsest: Precision, edit findings: Findings) -> Survey? 
 }
 
 fn read_markets(text: Str, edit findings: Findings) -> List<Market> {
-  var markets = Map<Text, Market>(), lines = csv.reader(text, ',')
+  var markets = Map<Text, Market>(), lines = csv.reader(text, ','), has_market_header = false
   while lines.next() {
     cells = lines.row.map(cell => survey.tidy(cell))
-    if cells.all(cell => cell.is_empty()) or is_header(cells) { continue }
+    if cells.all(cell => cell.is_empty()) { continue }
+    if is_header(cells) {
+      has_market_header = cells.size == header.size
+      continue
+    }
+
+    if not has_market_header and may_split_a_number(lines.row) {
+      findings.add_error(
+        lines.line,
+        "`{cells.join(",")}` seems to have a comma in a number. "
+          + "If `{cells[0]}` is a market, begin the list with the line `market,price`",
+      )
+      continue
+    }
+
     (name, quote) = read_quote(cells) catch mistake {
       findings.add_error(lines.line, mistake.message)
       continue
@@ -54,6 +68,13 @@ fn read_markets(text: Str, edit findings: Findings) -> List<Market> {
 }
 
 fn is_header(cells: [Text]) -> Bool { header.ends_with(cells.map(cell => cell.lower_ascii())) }
+
+// Whether the comma between two cells has a digit on each side, as in GH₵1,250.
+fn may_split_a_number(row: [Text]) -> Bool {
+  row is [before, after]
+    and before.bytes.last() is some('0'..='9')
+    and after.get(0) is some('0'..='9')
+}
 
 fn read_quote(cells: [Text]) -> (Text, Price) {
   match cells {
