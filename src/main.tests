@@ -227,6 +227,17 @@ test "a plot that just fills a page gets no advice" with scenarios {
   })
 }
 
+test "an invisible character doesn't keep a quote from its market" with scenarios {
+  with_tool(() => {
+    // A spreadsheet begins each file with a byte-order mark, and these two have been joined.
+    expect run_command("draw - -m Ho", input: "\u{feff}Ho,41\n\u{feff}Ho,60\n")
+      == run_command("draw -", input: "Ho,41\nHo,60\n")
+
+    pasted = "Key: 4 | 5 = 45 cedis\n| Ho\u{200b}\n9 | 7 8 9"
+    expect run_command("compare week - -m Ho", input: pasted).stdout.contains("Ho is 52 cedis.")
+  })
+}
+
 type Steps = Int where 0 <= it <= 60
 type Week { left: List<Steps>, right: List<Steps>, in_tens: Bool }
 
