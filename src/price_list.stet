@@ -67,7 +67,7 @@ fn read_markets(text: Str, edit findings: Findings) -> List<Market> {
   markets.values()
 }
 
-fn is_header(cells: [Text]) -> Bool { header.ends_with(cells.map(cell => cell.lower_ascii())) }
+fn is_header(cells: [Text]) -> Bool { header.ends_with(cells.map(cell => survey.name_key(cell))) }
 
 // Whether the comma between two cells has a digit on each side, as in GH₵1,250.
 fn may_split_a_number(row: [Text]) -> Bool {

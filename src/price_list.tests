@@ -11,6 +11,11 @@ test "quotes are gathered by market" {
   expect listed("price\n7").markets == [market_of("Unnamed", "7")]
 }
 
+test "lists that a spreadsheet saved can be joined" {
+  saved = "\u{feff}Market,Price\r\nHo,4\r\n"
+  expect listed(saved + saved).markets == [market_of("Ho", "4 4")]
+}
+
 test "the precision keeps every digit but the final zeros" {
   expect listed("4.50\n12.00").precision == precision_of("0.1")
   expect listed("400\n450").precision == precision_of("1")

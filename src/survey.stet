@@ -59,8 +59,16 @@ pub fn is_printable(text: Str) -> Bool {
   not text.char_list().any(character => character.is_unsafe_to_print())
 }
 
-// Two names mean the same market if they have the same key.
-pub fn name_key(name: Str) -> Text { unicode.name_key(tidy(name)) }
+// Two names mean the same thing if they have the same key. It ignores case, spacing, and the
+// invisible characters that come with text that's pasted or joined.
+pub fn name_key(name: Str) -> Text {
+  var visible = ""
+  for character in name.chars {
+    if not unicode.is_default_ignorable(character) { visible.push_char(character) }
+  }
+
+  unicode.name_key(tidy(visible))
+}
 
 // Refuses a name that a plot's heading couldn't tell from leaves, a comment or a setting.
 pub fn read_name(text: Str) -> Text {

@@ -1,11 +1,11 @@
 // The words that say what a price is counted in, such as "cedis per kg".
-import unicode
+import ./survey
 
 const cedi_spellings: List<Text> = ["cedi", "cedis", "ghs", "gh₵", "gh¢", "₵"]
 
 // Returns a unit's words, in a form that ignores case and how the cedi is written.
 fn words(unit: Str) -> List<Text> {
-  unicode.name_key(unit).words().map(word => if cedi_spellings.has(word) { "cedis" } else { word })
+  survey.name_key(unit).words().map(word => if cedi_spellings.has(word) { "cedis" } else { word })
 }
 
 pub fn is_same(a: Str, b: Str) -> Bool { words(a) == words(b) }
