@@ -49,6 +49,10 @@ test "a word processor's spaces and line endings are accepted" {
   expect markets_in("\u{feff}3\t|\u{a0}1 2\r\n4 | 0\r") == [market_of("Unnamed", "31 32 40")]
 }
 
+test "a row after a word processor's line break isn't taken for part of the line above" {
+  expect markets_in("Title: Okra\u{b}4 | 1 2\n5 | 6") == [market_of("Unnamed", "41 42 56")]
+}
+
 test "no line is skipped in silence" {
   expect findings_for("1 | 3 | 2\n4 | 5\n| | 6\n| 5 | 1 O\n6 7 8\n|||\n| 7 | \u{1b}") == [
     "p:2: error: every row of this plot needs 2 bars",
