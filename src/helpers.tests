@@ -1,4 +1,5 @@
 // Short ways for tests to write values.
+import unicode
 import ./price { Precision, Price }
 import ./survey { Market, Survey }
 
@@ -14,4 +15,18 @@ pub fn market_of(name: Str, prices: Str) -> Market { Market { name, prices: pric
 pub fn survey_of(precision: Str, sides: [Str]) -> Survey {
   markets = List.filled_by(sides.size, at => market_of(["A", "B", "C"][at], sides[at]))
   Survey { precision: precision_of(precision), markets }
+}
+
+// CR LF, and all the white space in Unicode that isn't a tab or a space within a line.
+pub fn line_breaks() -> List<Text> {
+  ranges = unicode.property_ranges("White_Space") else panic("it's a property")
+  var breaks: List<Text> = ["\r\n"]
+  for range in ranges.chunks(2) {
+    for code in range[0]..=range[1] {
+      space = Char.of(u32(code)) else panic("it's a character")
+      if space != '\t' and unicode.category(space) != :space_separator { breaks.push("{space}") }
+    }
+  }
+
+  breaks
 }

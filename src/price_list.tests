@@ -1,4 +1,4 @@
-import ./helpers { market_of, precision_of, survey_of }
+import ./helpers { line_breaks, market_of, precision_of, survey_of }
 
 fn listed(text: Str, coarsest: Str = "1") -> Survey {
   var findings = Findings()
@@ -14,6 +14,11 @@ test "quotes are gathered by market" {
 test "lists that a spreadsheet saved can be joined" {
   saved = "\u{feff}Market,Price\r\nHo,4\r\n"
   expect listed(saved + saved).markets == [market_of("Ho", "4 4")]
+}
+
+test "a line of a list can end with any kind of line break" {
+  expect listed("41{each(line_breaks())}Ho,42").markets
+    == [market_of("Unnamed", "41"), market_of("Ho", "42")]
 }
 
 test "the precision keeps every digit but the final zeros" {

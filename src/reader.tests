@@ -1,4 +1,4 @@
-import ./helpers { market_of, precision_of }
+import ./helpers { line_breaks, market_of, precision_of }
 
 // The key goes last, so that findings count lines from the first row.
 fn with_key(rows: Str) -> Text { "{rows}\nKey: 1 | 0 = 10" }
@@ -51,6 +51,30 @@ test "a word processor's spaces and line endings are accepted" {
 
 test "a row after a word processor's line break isn't taken for part of the line above" {
   expect markets_in("Title: Okra\u{b}4 | 1 2\n5 | 6") == [market_of("Unnamed", "41 42 56")]
+}
+
+test "any line of a plot can end with any kind of line break" {
+  lines = [
+    "Title: Okra",
+    "LO: 2",
+    "# a",
+    "4 |",
+    "5 | 1",
+    "Note: b",
+    "6 | 2",
+    "Key: 1 | 0 = 10 a tin",
+    "HI: 95",
+  ]
+  at = each(1..lines.size)
+  text = lines[..at].join("\n") + each(line_breaks()) + lines[at..].join("\n")
+  var findings = Findings()
+  expect read(text, edit findings) == Survey {
+    title: "Okra",
+    unit: "a tin",
+    precision: precision_of("1"),
+    markets: [market_of("Unnamed", "2 51 62 95")],
+    notes: ["b"],
+  }
 }
 
 test "no line is skipped in silence" {
