@@ -14,6 +14,7 @@
 
 ## Other rules
 - A price isn't negative, and has up to 11 digits and 6 decimals, so that all arithmetic is exact. A comma in a number is refused, since 1,250 has two readings.
+- Any line break ends a line of a plot or a list, including a word processor's soft break and a page break.
 - A misplaced digit is never moved for the user, since it could belong to either neighboring row.
 - A warning makes `check` exit with 1. The other commands print it and read the plot as it's written.
 - An extreme can't have finer digits than the key allows. It may equal its market's nearest price on the rows.

@@ -38,7 +38,8 @@ pub fn read(text: Str, coarsest: Precision, edit findings: Findings) -> Survey? 
 }
 
 fn read_markets(text: Str, edit findings: Findings) -> List<Market> {
-  var markets = Map<Text, Market>(), lines = csv.reader(text, ','), has_market_header = false
+  unified = survey.unify_line_breaks(text)
+  var markets = Map<Text, Market>(), lines = csv.reader(unified, ','), has_market_header = false
   while lines.next() {
     cells = lines.row.map(cell => survey.tidy(cell))
     if cells.all(cell => cell.is_empty()) { continue }

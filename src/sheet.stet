@@ -59,7 +59,7 @@ pub fn read(text: Str, edit findings: Findings) -> Sheet {
   claim findings.error_count() >= (old findings).error_count()
 
   var sheet = Sheet {}
-  unified = text.replace("\r\n", "\n").replace("\r", "\n")
+  unified = survey.unify_line_breaks(text)
   for index, line in unified.lines() {
     invariant findings.error_count() >= (old findings).error_count()
     invariant sheet.has_seen_key() or findings.has_errors()

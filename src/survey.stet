@@ -45,6 +45,16 @@ pub fn Survey.footnotes(self) -> Text {
   if @notes.is_empty() { "" } else { "\n" + @notes.map(note => "Note: {note}\n").join("") }
 }
 
+// Turns each kind of line break into LF, so that `tidy` can't take one for a space.
+pub fn unify_line_breaks(text: Str) -> Text {
+  var unified = text.replace("\r\n", "\n")
+  for other in ["\r", "\u{b}", "\u{c}", "\u{85}", "\u{2028}", "\u{2029}"] {
+    unified = unified.replace(other, "\n")
+  }
+
+  unified
+}
+
 // Leaves a single space between words, and none around them.
 pub fn tidy(text: Str) -> Text {
   var spaced = ""
