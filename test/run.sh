@@ -26,6 +26,9 @@ diff expected out
 expect_exit 2 "$PROGRAM" check missing
 expect_text err 'no such file or folder'
 
+expect_exit 1 "$PROGRAM" redraw plot - < plot
+expect_text err 'standard input is given twice'
+
 expect_exit 0 "$PROGRAM" --help
 expect_text out usage
 
