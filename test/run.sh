@@ -29,6 +29,24 @@ expect_text err 'no such file or folder'
 expect_exit 1 "$PROGRAM" redraw plot - < plot
 expect_text err 'standard input is given twice'
 
+# However a plot is reached, it counts once: two ways to it are refused, and any one is accepted.
+ln plot hard_link
+ln -s plot soft_link
+printf 'Key: 4 | 5 = 4.5\n| Ho\n4 | 7\n' > other
+ways='plot ./plot hard_link soft_link - /dev/stdin'
+for command in redraw compare; do
+  "$PROGRAM" $command plot other > expected
+  for first in $ways; do
+    expect_exit 0 "$PROGRAM" $command $first other < plot
+    diff expected out
+    for second in $ways; do
+      expect_exit 1 "$PROGRAM" $command $first other $second < plot
+      expect_text err 'is given twice'
+      [ ! -s out ]
+    done
+  done
+done
+
 expect_exit 0 "$PROGRAM" --help
 expect_text out usage
 
