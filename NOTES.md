@@ -22,7 +22,7 @@
 - Markets are matched by name, ignoring case and invisible characters, whichever side they're on. Without a heading they're called Left and Right, or Unnamed if there's one. A name needs a letter, and can't have `|`, `:` or `#`.
 - Units are matched by their words, ignoring case and invisible characters, and cedi, cedis, GHS, GH₵, GH¢ and ₵ are one word. A full stop at the end of a unit is dropped. Pesewas aren't converted, and a key with no unit only matches another with none.
 - `compare` follows the same rules on precision and units as `redraw`. With `--market`, plots that have none of those markets don't count toward either.
-- Giving the same file twice to `compare` or `redraw` is refused, though standard input is never taken for a named file. Plots with no prices at all are refused too.
+- Giving the same file twice to `compare` or `redraw` is refused, whether by a name, a link or `- < file`. A copy, or a plot that comes through a pipe, counts as another plot. Plots with no prices at all are refused too.
 - A redrawn plot keeps its plots' titles and notes, so an earlier loss of detail stays on record. A title that several of them share is kept once.
 - The suitable number of rows is twice the square root of the larger market's number of quotes, from 5 to 20. The split that comes nearest is used, and the one with fewer rows on a tie. Digits are never dropped to get nearer, but over 50 rows brings advice to try `--precision`.
 - The rows reach every price within 1.5 interquartile ranges of its market's quartiles, or within one stem if that's farther. Prices beyond the rows are listed as extremes.

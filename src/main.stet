@@ -55,6 +55,9 @@ type Files = List<cli.FileOrDash> where it.size > 0
 type Unit = Text where key.is_unit(it), "has to be words, such as cedis"
 type Words = Text where survey.is_printable(it), "can't have a control character"
 
+// Where an input comes from, by whatever name or link it's reached.
+type Origin = standard_input | file(device: Int, inode: Int)
+
 // Why a run ends early. The details have been printed by then.
 table Stop    | exit_code: u8 {
   refused     | 1
@@ -86,18 +89,42 @@ fn source_name(file: cli.FileOrDash) -> Text {
   if file.path() is none { "standard input" } else { printf.replace_control_chars(file.text()) }
 }
 
-fn read_text(file: cli.FileOrDash) -> Text {
-  bytes = io.reader_or_stdin(file.path()).read_all() catch e {
+// Refuses a file that's already in `seen`, and otherwise adds it.
+fn read_text(file: cli.FileOrDash, edit seen: Set<Origin>) -> Text {
+  name = source_name(file)
+  bytes = read_bytes(file, origin => {
+    if not seen.add(origin) {
+      fail stop(:refused, "{name} is given twice, which would double its quotes")
+    }
+  }) catch io.Error(e) {
     fail stop(:cannot_read, e.unquoted())
   }
 
-  bytes.into_text() else fail stop(:cannot_read, "{source_name(file)}: it isn't UTF-8 text")
+  bytes.into_text() else fail stop(:cannot_read, "{name}: it isn't UTF-8 text")
+}
+
+// Calls `admit` before it reads, since a pipe that's read again would be empty, or would wait.
+fn read_bytes(file: cli.FileOrDash, admit: fn(Origin) fails Stop) -> List<u8> {
+  if file.path() is some(path) {
+    if io.stat(path) is some(found) { admit(:file(found.device, found.inode)) }
+    return io.reader(path).read_all()
+  }
+
+  admit(:standard_input)
+  redirected = io.open_stdin() else return io.read_stdin()
+  found = redirected.stat()
+  admit(:file(found.device, found.inode))
+  redirected.read_all()
 }
 
 // Reads a file, and reports what's wrong with it. Returns none if it has an error.
-fn load(file: cli.FileOrDash, read: fn(Str, edit Findings) -> Survey?) -> Source? {
+fn load(
+  file: cli.FileOrDash,
+  edit seen: Set<Origin>,
+  read: fn(Str, edit Findings) -> Survey?,
+) -> Source? {
   var findings = Findings()
-  quotes = read(read_text(file), edit findings)
+  quotes = read(read_text(file, edit seen), edit findings)
   name = source_name(file)
   for line in findings.describe(name) { tell(line) }
   Source { name, quotes: try quotes }
@@ -105,8 +132,12 @@ fn load(file: cli.FileOrDash, read: fn(Str, edit Findings) -> Survey?) -> Source
 
 fn load_list(file: cli.FileOrDash, unit: Str, precision: Precision?) -> Source {
   coarsest = precision else Precision.ones()
-  var source = load(file, (text, edit findings) => price_list.read(text, coarsest, edit findings))
-    else fail Stop.refused
+  var seen = Set<Origin>()
+  var source = load(
+    file,
+    edit seen,
+    (text, edit findings) => price_list.read(text, coarsest, edit findings),
+  ) else fail Stop.refused
   source.quotes.unit = survey.tidy(unit)
   source
 }
@@ -116,25 +147,10 @@ fn load_all(files: Files) -> List<Source> {
   // No plot is left out. If one has an error, nothing is used.
   claim if succeeds { result.size == files.size }
 
-  for at, file in files {
-    if files[..at].any(earlier => is_same_input(earlier, file)) {
-      fail stop(:refused, "{source_name(file)} is given twice, which would double its quotes")
-    }
-  }
-
-  sources = files.filter_map(file => load(file, reader.read))
+  var seen = Set<Origin>()
+  sources = files.filter_map(file => load(file, edit seen, reader.read))
   if sources.size < files.size { fail Stop.refused }
   sources
-}
-
-fn is_same_input(a: cli.FileOrDash, b: cli.FileOrDash) -> Bool {
-  match (a.path(), b.path()) {
-    (some(first), some(second)) => io.is_same_file(first, second) catch e {
-      fail stop(:cannot_read, e.unquoted())
-    }
-    (none, none) => true
-    else => false
-  }
 }
 
 // Combines the named markets, in the order of `names`, and reports any detail that's lost.
@@ -181,8 +197,8 @@ fn draw_plot(sources: [Source], options: Drawing) {
 fn check_plots(files: Files) {
   var is_clean = true
   for file in files {
-    var findings = Findings()
-    found = reader.read(read_text(file), edit findings)
+    var findings = Findings(), seen = Set<Origin>()
+    found = reader.read(read_text(file, edit seen), edit findings)
     name = source_name(file)
     for line in findings.describe(name) { print("{printf.replace_control_chars(line)}\n") }
     if found is some(quotes) and findings.all.is_empty() {
