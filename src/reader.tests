@@ -138,6 +138,10 @@ test "a short unmarked plot may be part of a split into fifths" {
   expect findings_for(each("4 | 6\n4 | 8\n5 | 0\n5 | 3", "4 | 2\n4 | 4\n4 | 7")) == []
 }
 
+test "a plot whose rows are all starred may hold the upper halves" {
+  expect findings_for("4* | 5 6 8") == []
+}
+
 test "unmarked rows have to show how they're split" {
   expect findings_for("3 | 1\n4 | 1\n4 | 7\n5 | 2\n6 | 2") is [finding]
     and finding.starts_with("p:3: error: stem 4 is repeated, but")
