@@ -3,7 +3,7 @@ import ./findings { Findings }
 import ./leaves
 import ./price { Digit }
 import ./sheet { Row }
-import ./split { Split }
+import ./split { Notation, Split }
 
 part proofs/placement
 
@@ -118,6 +118,14 @@ fn place_by_marks(rows: [Row]) -> Placement {
   // The marks are only refused if no notation has them all.
   claim succeeds
     == split.notations.any(notation => rows.all(row => notation.part_of(row.mark) is not none))
+
+  // A leaf isn't blamed for the choice of notation: no other way to read the marks misplaces fewer.
+  claim every notation in split.notations {
+    if rows.all(row => notation.part_of(row.mark) is not none) {
+      succeeds and count_strays(rows, result) <= count_strays(rows, as_marked(rows, notation))
+    }
+  }
+
   claim if succeeds {
     result.parts.size == rows.size
       and (every part in result.parts { 0 <= part < result.split.parts })
@@ -147,7 +155,14 @@ fn place_by_marks(rows: [Row]) -> Placement {
     }
   }
 
-  notation = possible[0]
+  as_marked(rows, possible[0])
+}
+
+fn as_marked(rows: [Row], notation: Notation) -> Placement {
+  proved require every row in rows { notation.part_of(row.mark) is not none }
+  claim result.split == notation.split and result.parts.size == rows.size
+  claim every at, row in rows { notation.part_of(row.mark) == result.parts[at] }
+
   parts = rows.map(row => notation.part_of(row.mark) else panic("it has every row's mark"))
   Placement { split: notation.split, parts }
 }

@@ -304,6 +304,14 @@ test "a plot in any notation gives back what was collected" (plot: Collected) {
   expect findings.all == []
 }
 
+test "a marked plot is accepted with any two of its rows, and no others" {
+  style = each(Style.all.filter(style => style is not :twice | :five_times))
+  prices = [each(40..50), each(50..60)]
+  marks = style.marks.words().map(mark => mark.replace("_", ""))
+  rows = prices.map(steps => "{steps / 10}{marks[steps % 10 / style.width]} | {steps % 10}")
+  expect findings_for(rows.join("\n")) == []
+}
+
 test "a stray digit is pointed out on its own line, unless that row can hold it" (
   plot: Collected,
   slip: Slip,
