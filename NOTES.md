@@ -18,7 +18,7 @@
 - A misplaced digit is never moved for the user, since it could belong to either neighboring row.
 - A warning makes `check` exit with 1. The other commands print it and read the plot as it's written.
 - An extreme can't have finer digits than the key allows. It may equal its market's nearest price on the rows.
-- If a short plot with repeated, unmarked stems fits both halves and fifths, it's read in the way that misplaces fewer digits, and as halves on a tie.
+- If a short plot with repeated, unmarked stems fits both halves and fifths, it's read in the way that misplaces fewer digits, and as halves on a tie. Likewise, rows that are all marked `*` are lower halves, unless upper halves misplace fewer.
 - Markets are matched by name, ignoring case and invisible characters, whichever side they're on. Without a heading they're called Left and Right, or Unnamed if there's one. A name needs a letter, and can't have `|`, `:` or `#`.
 - Units are matched by their words, ignoring case and invisible characters, and cedi, cedis, GHS, GH₵, GH¢ and ₵ are one word. A full stop at the end of a unit is dropped. Pesewas aren't converted, and a key with no unit only matches another with none.
 - `compare` follows the same rules on precision and units as `redraw`. With `--market`, plots that have none of those markets don't count toward either.

@@ -155,7 +155,8 @@ fn place_by_marks(rows: [Row]) -> Placement {
     }
   }
 
-  as_marked(rows, possible[0])
+  readings = possible.map(notation => as_marked(rows, notation))
+  readings.min_by(placement => count_strays(rows, placement)) else panic("a notation is left")
 }
 
 fn as_marked(rows: [Row], notation: Notation) -> Placement {

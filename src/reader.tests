@@ -140,6 +140,8 @@ test "a short unmarked plot may be part of a split into fifths" {
 
 test "a plot whose rows are all starred may hold the upper halves" {
   expect findings_for("4* | 5 6 8") == []
+  expect findings_for("4* | 2 7") == [wrong_row(1, "7 on the right", "0 to 4 of stem 4")]
+  expect findings_for("4* | 7\n4. | 8") == [wrong_row(1, "7 on the right", "0 to 4 of stem 4")]
 }
 
 test "unmarked rows have to show how they're split" {

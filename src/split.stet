@@ -22,7 +22,8 @@ pub fn Split.part_of(self, leaf: Digit) -> Int {
 // The marks that follow a stem to tell its rows apart, lowest first.
 pub data Notation { split: Split, marks: List<Text> } where marks.size == split.parts
 
-// A plot is read in the first notation that has all of its marks.
+// Of those that have all of a plot's marks, it's read in the first that misplaces the fewest
+// leaves.
 pub const notations: List<Notation> = [
   Notation { split: :whole, marks: [""] },
   Notation { split: :halves, marks: ["L", "H"] },
