@@ -238,6 +238,14 @@ test "an invisible character doesn't keep a quote from its market" with scenario
   })
 }
 
+test "plots in cedis/kg are combined, however they write the cedi" with scenarios {
+  with_tool(() => {
+    scenarios.write_file("sign", "Key: 4 | 5 = GH₵45/kg\n4 | 1")
+    compared = run_command("compare - sign", input: "Key: 4 | 5 = 45 cedis/kg\n4 | 3")
+    expect compared.stderr == "" and compared.stdout.ends_with(" is 42 cedis/kg.\n")
+  })
+}
+
 type Steps = Int where 0 <= it <= 60
 type Week { left: List<Steps>, right: List<Steps>, in_tens: Bool }
 
