@@ -60,6 +60,18 @@ test "any key that's accepted is written so that it reads back the same" {
   for is_back_to_back in [false, true] { expect read(found.write(4, is_back_to_back)) == found }
 }
 
+test "two keys have the same unit just when they price the same measure" {
+  prices = ["GH₵45", "GH¢ 45", "₵45", "GHS. 45", "45 GHS", "45 GHS.", "45 cedis", "45 Cedi"]
+  measures = ["", "/kg", "/g", " per kg", " a tin", "/1.5 kg", "/15 kg", "/1/5 kg"]
+  keys =
+    prices.flat_map(cedis => measures.map(measure => (measure, read("4 | 5 = {cedis}{measure}"))))
+  for (measure, key) in keys {
+    for (other_measure, other) in keys {
+      expect unit.is_same(key.unit, other.unit) == (measure == other_measure)
+    }
+  }
+}
+
 test "a unit that a key couldn't give back isn't one" {
   expect is_unit(each("", "cedis per  kg", "GH₵ a 5 kg bag"))
   expect not is_unit(each("cedis.", "000 cedis", "a | b", "cedis\u{1b}"))
