@@ -20,7 +20,7 @@
 - An extreme can't have finer digits than the key allows. It may equal its market's nearest price on the rows.
 - If a short plot with repeated, unmarked stems fits both halves and fifths, it's read in the way that misplaces fewer digits, and as halves on a tie. Likewise, rows that are all marked `*` are lower halves, unless upper halves misplace fewer.
 - Markets are matched by name, ignoring case and invisible characters, whichever side they're on. Without a heading they're called Left and Right, or Unnamed if there's one. A name needs a letter, and can't have `|`, `:` or `#`.
-- Units are matched by their words, ignoring case and invisible characters, and cedi, cedis, GHS, GH₵, GH¢ and ₵ are one word. A full stop at the end of a unit is dropped. Pesewas aren't converted, and a key with no unit only matches another with none.
+- Units are matched by their words, ignoring case and invisible characters, and cedi, cedis, GHS, GH₵, GH¢ and ₵ are one word, with or without a full stop. A `/` is a word of its own, and isn't the same as `per`. A full stop at the end of a unit is dropped. Pesewas aren't converted, and a key with no unit only matches another with none.
 - `compare` follows the same rules on precision and units as `redraw`. With `--market`, plots that have none of those markets don't count toward either.
 - Giving the same file twice to `compare` or `redraw` is refused, whether by a name, a link or `- < file`. A copy, or a plot that comes through a pipe, counts as another plot. Plots with no prices at all are refused too.
 - A redrawn plot keeps its plots' titles and notes, so an earlier loss of detail stays on record. A title that several of them share is kept once.

@@ -3,9 +3,11 @@ import ./survey
 
 const cedi_spellings: List<Text> = ["cedi", "cedis", "ghs", "gh₵", "gh¢", "₵"]
 
-// Returns a unit's words, in a form that ignores case and how the cedi is written.
+// Returns a unit's words, in a form that ignores case and how the cedi is written. A slash is a
+// word of its own.
 fn words(unit: Str) -> List<Text> {
-  survey.name_key(unit).words().map(word => if cedi_spellings.has(word) { "cedis" } else { word })
+  spaced = survey.name_key(unit).replace("/", " / ")
+  spaced.words().map(word => if cedi_spellings.has(word.trim_suffix(".")) { "cedis" } else { word })
 }
 
 pub fn is_same(a: Str, b: Str) -> Bool { words(a) == words(b) }
