@@ -71,16 +71,16 @@ Each part says what's proved for every input, and then where that proof stops. T
 - Only tested: taking a file apart into its key, heading, rows, cells and extremes, and taking the key apart. That a correct plot is accepted is tested on generated plots in every notation.
 
 **Misplaced digits**
-- Proved: rows are split as their marks say, or are counted off in turn if they have none, or else the plot is refused. Every row is then checked, with one error for each digit that it can't hold, and one if it's out of order.
+- Proved: rows are split as their marks say, or are counted off in turn if they have none, or else the plot is refused. If they can be read in several ways, the one that misplaces the fewest digits is used. Every row is then checked, with one error for each digit that it can't hold, and one if it's out of order.
 - Proved: in a plot that's accepted, each price on a row is lower than all those on the rows below it, and no extreme lies among the prices on its market's rows.
-- Only tested: which half or fifth each mark stands for, which way is chosen when a short plot fits several, the warning about a digit out of order, and each message's words and line number.
+- Only tested: which half or fifth each mark stands for, which way is chosen on a tie, the warning about a digit out of order, and each message's words and line number.
 
 **Combining plots**
 - Proved: choosing markets and pooling weeks gives each chosen market all of its own quotes, as many times as they were quoted, and no others. No price changes unless `--precision` is given, and then it only loses its finer digits.
 - Proved: plots are combined just when their units match, and they either share a precision or none is coarser than the one that was asked for.
-- Proved: each plot that's cut gets a note that counts the quotes that change. Every price that changes is listed with its file, its market and how often it was quoted. The plots' earlier notes are kept.
+- Proved: each plot that's cut gets a note, and the quotes that change are counted for it. Every price that changes has an entry in the list of lost detail. The plots' earlier notes are kept.
 - Proved: the prices, unit and notes that are drawn or compared are the ones that combining gave.
-- Only tested: whether two names, or two units, are the same; the wording of the list of lost detail, and that it names no price that didn't change; showing that list with a refusal; and noticing a file that's given twice.
+- Only tested: whether two names, or two units, are the same; that the note shows its count, and each entry the right file, market, prices and number of quotes; that no unchanged price is listed; showing that list with a refusal; and noticing a file that's given twice.
 
 **Drawing**
 - Proved: the layout puts each quote in exactly one place on its own market's side, either on a row that can hold it or among the extremes, and adds none. Its rows go upward.
@@ -91,4 +91,4 @@ Each part says what's proved for every input, and then where that proof stops. T
 - Proved: a market's median is its middle price, or exactly halfway between the middle two. At least half of its quotes are at or below it, and at least half at or above it.
 - Only tested: ranking the markets, the differences between them, and printing the report.
 
-Reading and writing CSV, writing a price as text, the exit codes, and how each command passes its files and options to these parts are only tested. `redraw` and `compare` are also tested from end to end against a simple model, and the built program is run on 200,000 quotes.
+Reading and writing CSV, writing a price as text, the exit codes, and how each command passes its files and options to these parts are only tested. `redraw` and `compare` are also tested from end to end against a simple model, and the built program is run on 200,000 quotes and on 10,400 plots.
