@@ -12,6 +12,8 @@ Build it with `stet build`, and copy tmp/main to a folder on your PATH as `stemp
 | `stemplot redraw PLOT...` | pools the plots, and draws them with a suitable number of rows |
 | `stemplot draw LIST` | draws a plot from lines of `market,price`, or just `price` |
 
+If a market's name ends in a digit, begin a list with the heading `market,price`, since `Stall 1,250` has two readings.
+
 A file named `-` is standard input, and `stemplot COMMAND --help` lists the options. No file is ever changed. The exit code is 1 for a faulty plot or a refusal, 2 for a bad option or an unreadable file, and 3 if output was lost.
 
 ## Examples
