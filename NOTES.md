@@ -1,12 +1,8 @@
 # Notes
 
 ## Open questions
-- Does a collector who records whole cedis write 41.80 as 41 or as 42? Stem plots usually cut digits off, so that's how finer prices are brought to a coarser precision. If collectors round, cut prices will sit about half a leaf below theirs.
-- Redrawing has to preserve every price, but plots of different precision can only share a plot if some prices change. So they're refused until the user names a precision, and the loss is listed both times. Should it go ahead unasked?
-- Should a week that's pooled twice by way of another file be noticed? A copy of a plot, or a redrawn plot along with one of its own weeks, counts those quotes twice without a word. Two real weeks can have the same prices, so refusing would need plots to name their weeks.
 - Should `--market` say which plots it left out? If one week spells Makola as Makolla, `--market Makola` drops that week without a word. Saying so would also list every plot that's rightly about other markets.
 - Should a digit out of order stop `redraw`, or be kept as a note? Today the warning is printed once, and the new plot is sorted, so it passes `check` with the doubtful price in it.
-- Should a list carry its precision? A plot in steps of 10 that goes through `prices` and `draw` comes back in steps of 1, unless `--precision 10` is given, and is then combined with finer plots without a word.
 
 ## Rules that must always hold
 1. Each digit beside a stem is one quote, worth what the key says. Digits on the left are read outward from the center.

@@ -64,6 +64,12 @@ A plot is a text file like the one drawn above. Its columns needn't line up, and
 
 A digit that its split row can't hold is an error, and so is a row out of order, or an extreme that lies among its market's other prices. A digit out of order in its row is a warning. If you write digits as they're quoted, add the line `Order: unsorted`. A stray digit that happens to fit where it landed can't be caught.
 
+## Limits
+- Finer prices are cut, never rounded.
+- Plots of different precision are refused until `--precision` is given.
+- A copy of a week, or a redrawn plot given with one of its own weeks, counts twice.
+- A list carries no precision, so a plot in steps of 10 needs `--precision 10` to come back from `prices` and `draw` as it was.
+
 ## What's proved, and what's tested
 Each part says what's proved for every input, and then where that proof stops. The proofs cover the runs that finish, and don't rule out a crash.
 
