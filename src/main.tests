@@ -374,3 +374,90 @@ test "chosen markets keep their own prices, whichever plots and sides they're on
       and compared.contains("Note: Cutting") == is_mixed
   })
 }
+
+const okra = "Key: 4 | 5 = 45 cedis\n | Makola\n4 | 1 7 2\n5 | 3 4\n"
+
+const doubtful_week = """
+  Title: Okra
+  Key: 2 | 4 | 5 = 42 and 45 cedis
+  Note: rain on Tuesday
+  Makola | | Kejetia
+  2 8 5 | 4 | 0 7 3 9 1
+  1 0 | 5 | 2 0
+  """
+
+const advice = "one of them may belong on another row"
+
+test "a warning becomes a note, which redraw keeps and check passes" with scenarios {
+  with_tool(() => {
+    stdout = """
+      Key: 4 | 5 = 45 cedis
+
+         | Makola
+      4L | 1 2
+      4H | 7
+      5L | 3 4
+
+      Note: okra.txt:3, Makola: 42 is written after 47, so one of them may belong on another row.
+
+      """
+    stderr = "okra.txt:3: warning: reading outward on the right, 2 comes after 7: {advice}\n"
+    scenarios.write_file("okra.txt", okra)
+    expect run_command("redraw okra.txt") == CommandResult { stdout, stderr }
+    expect run_command("redraw -", input: stdout) == CommandResult { stdout }
+    expect run_command("check -", input: stdout).exit_code == 0
+  })
+}
+
+test "doubts follow a plot's own notes, by line and from left to right" with scenarios {
+  with_tool(() => {
+    scenarios.write_file("two.txt", doubtful_week)
+    drawn = run_command("redraw two.txt")
+    expect drawn.exit_code == 0
+    expect drawn.stdout == """
+      Title: Okra
+      Key: 2 | 4 | 5 = 42 and 45 cedis
+
+      Makola |    | Kejetia
+           2 | 4L | 0 1 3
+         8 5 | 4H | 7 9
+         1 0 | 5L | 0 2
+
+      Note: rain on Tuesday
+      Note: two.txt:5, Makola: 42 is written after 48, so {advice}.
+      Note: two.txt:5, Kejetia: 43 is written after 47, so {advice}.
+      Note: two.txt:6, Kejetia: 50 is written after 52, so {advice}.
+
+      """
+  })
+}
+
+test "compare notes the chosen markets' doubts, each as its own file has it" with scenarios {
+  with_tool(() => {
+    scenarios.write_file("two.txt", doubtful_week)
+    scenarios.write_file(
+      "fine.txt",
+      "Key: 42 | 5 = 42.5 cedis\nNote: new scales\n | MAKOLA\n42 | 0\n43 | 8 5\n",
+    )
+    scenarios.write_file(
+      "loose.txt",
+      "Key: 4 | 5 = 45 cedis\nOrder: unsorted\n | Makola\n4 | 9 6\n",
+    )
+    compared = run_command("compare two.txt fine.txt loose.txt -m Makola --precision 1")
+    expect compared.exit_code == 0
+    expect compared.stdout == """
+      Market  Quotes  Lowest  Median  Highest
+      Makola      10      42    45.5       51
+
+      The median at Makola is 45.5 cedis.
+
+      Note: rain on Tuesday
+      Note: two.txt:5, Makola: 42 is written after 48, so {advice}.
+      Note: new scales
+      Note: fine.txt:5, MAKOLA: 43.5 is written after 43.8, so {advice}.
+      Note: Cutting fine.txt from steps of 0.1 to steps of 1 changes 2 of its 3 prices.
+      Note: fine.txt, MAKOLA: 43.5 to 43, 43.8 to 43
+
+      """
+  })
+}
