@@ -248,10 +248,11 @@ test "plots in cedis/kg are combined, however they write the cedi" with scenario
 
 type Steps = Int where 0 <= it <= 60
 type Week { left: List<Steps>, right: List<Steps>, in_tens: Bool }
+type Order = unsorted | sorted
 
 // Writes a plot as a collector might, with each digit added outward as it's quoted.
-fn Week.written(self) -> Text {
-  var text = "Order: unsorted\nKey: 1|1 = {if @in_tens { 110 } else { 11 }}\n"
+fn Week.written(self, order: Order = :unsorted) -> Text {
+  var text = "Order: {order.name}\nKey: 1|1 = {if @in_tens { 110 } else { 11 }}\n"
   for stem in 0..=6 {
     var row = "|{stem}|"
     for steps in @left {
@@ -297,12 +298,18 @@ type Town = ho | wa | yeji
 type Spelling = lower | upper
 
 // A week's plot whose two markets are any two of the towns.
-type Visit { week: Week, left: Town, right: Town, spelling: Spelling } where left != right
+type Visit { week: Week, left: Town, right: Town, spelling: Spelling, order: Order }
+  where left != right
+
 type Visits = List<Visit> where 1 <= it.size <= 3
 
+fn Spelling.of(self, town: Town) -> Text {
+  if self == :upper { town.name.upper_ascii() } else { town.name }
+}
+
+// The rows begin on line 4.
 fn Visit.written(self) -> Text {
-  heading = "{@left.name} | | {@right.name}\n"
-  (if @spelling == :upper { heading.upper_ascii() } else { heading }) + @week.written()
+  "{@spelling.of(@left)} | | {@spelling.of(@right)}\n{@week.written(@order)}"
 }
 
 fn Visit.has(self, town: Town) -> Bool { @left == town or @right == town }
@@ -459,5 +466,75 @@ test "compare notes the chosen markets' doubts, each as its own file has it" wit
       Note: fine.txt, MAKOLA: 43.5 to 43, 43.8 to 43
 
       """
+  })
+}
+
+// The markets that are named with --market. None means all of them.
+type Choice { towns: List<(Town, Spelling)> } where towns.size <= 4
+
+fn Choice.has(self, town: Town) -> Bool { @towns.is_empty() or @towns.any(own => own.0 == town) }
+
+fn Choice.is_in(self, visits: [Visit]) -> Bool {
+  @towns.all(own => visits.any(visit => visit.has(own.0)))
+}
+
+// Writes the plots as visit0, visit1 and so on, and returns the arguments that choose from them.
+fn Choice.set_up(self, visits: [Visit]) -> Text {
+  var arguments = @towns.map(((town, spelling)) => "-m {spelling.of(town)}")
+  for at, visit in visits {
+    scenarios.write_file("visit{at}", visit.written())
+    arguments.push("visit{at}")
+  }
+
+  arguments.join(" ")
+}
+
+fn Visit.sides(self) -> List<(Town, List<Steps>)> { [(@left, @week.left), (@right, @week.right)] }
+
+// Returns a note for each chosen side of a row where a price is written after a higher one.
+fn Visit.doubts(self, file: Str, choice: Choice) -> List<Text> {
+  if @order == :unsorted { return [] }
+  worth = if @week.in_tens { 10 } else { 1 }
+  var notes = List<Text>()
+  for stem in 0..=6 {
+    for (town, quotes) in @sides() {
+      if not choice.has(town) { continue }
+      row = quotes.filter(steps => steps / 10 == stem).map(steps => steps * worth)
+      for at in 1..row.size {
+        if row[at] >= row[at - 1] { continue }
+        place = "{file}:{4 + stem}, {@spelling.of(town)}"
+        notes.push("Note: {place}: {row[at]} is written after {row[at - 1]}, so {advice}.")
+        break
+      }
+    }
+  }
+
+  notes
+}
+
+fn notes_in(output: Str) -> List<Text> {
+  output.lines().filter(line => line.starts_with("Note: ")).map(line => "{line}")
+}
+
+test "each doubt about a chosen market is noted, and no other, however often it's redrawn" (
+  visits: Visits,
+  choice: Choice,
+) with scenarios {
+  var doubts = List<Text>()
+  for at, visit in visits { doubts += visit.doubts("visit{at}", choice) }
+  towns = Town.all.filter(town => choice.has(town) and visits.any(visit => visit.has(town)))
+  if not choice.is_in(visits) or towns.all(town => cedis_at(town, visits, 1).is_empty()) { return }
+
+  with_tool(() => {
+    arguments = "{choice.set_up(visits)} --precision 10"
+    notes = notes_in(run_command("compare {arguments}").stdout)
+    expect notes == doubts + notes.filter(note => not note.contains("is written after"))
+    if towns.size > 2 { return }
+
+    once = run_command("redraw {arguments}").stdout
+    twice = run_command("redraw -", input: once).stdout
+    expect notes_in(once) == notes and notes_in(twice) == notes
+    expect notes_in(run_command("compare -", input: twice).stdout) == notes
+    expect run_command("check -", input: twice).exit_code == 0
   })
 }
