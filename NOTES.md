@@ -2,7 +2,6 @@
 
 ## Open questions
 - Should `--market` say which plots it left out? If one week spells Makola as Makolla, `--market Makola` drops that week without a word. Saying so would also list every plot that's rightly about other markets.
-- Should a digit out of order stop `redraw`, or be kept as a note? Today the warning is printed once, and the new plot is sorted, so it passes `check` with the doubtful price in it.
 
 ## Rules that must always hold
 1. Each digit beside a stem is one quote, worth what the key says. Digits on the left are read outward from the center.
@@ -11,19 +10,22 @@
 4. Plots of different precision are never combined without telling me which prices lose detail.
 5. A market's median is exact, with at least half of its quotes at or below it, and at least half at or above it.
 6. Prices in different units are never mixed.
+7. If a price that's drawn or compared came from digits that got a warning, the result says so, however often it's redrawn.
 
 ## Other rules
 - A price isn't negative, and has up to 11 digits and 6 decimals, so that all arithmetic is exact. A comma in a number is refused, since 1,250 has two readings.
 - Any line break ends a line of a plot or a list, including a word processor's soft break and a page break.
 - A misplaced digit is never moved for the user, since it could belong to either neighboring row.
 - A warning makes `check` exit with 1. The other commands print it and read the plot as it's written.
+- One side of a row gets one warning, and so one note, which names the first two digits that are out of order.
+- Each plot's own notes are followed by its doubts, by line and left side first, and notes of lost detail come last. A doubt shows its market and prices as its own file has them, even if they're then cut.
 - An extreme can't have finer digits than the key allows. It may equal its market's nearest price on the rows.
 - If a short plot with repeated, unmarked stems fits both halves and fifths, it's read in the way that misplaces fewer digits, and as halves on a tie. Likewise, rows that are all marked `*` are lower halves, unless upper halves misplace fewer.
 - Markets are matched by name, ignoring case and invisible characters, whichever side they're on. Without a heading they're called Left and Right, or Unnamed if there's one. A name needs a letter, and can't have `|`, `:` or `#`.
 - Units are matched by their words, ignoring case and invisible characters, and cedi, cedis, GHS, GH₵, GH¢ and ₵ are one word, with or without a full stop. A `/` is a word of its own, and isn't the same as `per`. A full stop at the end of a unit is dropped. Pesewas aren't converted, and a key with no unit only matches another with none.
 - `compare` follows the same rules on precision and units as `redraw`. With `--market`, plots that have none of those markets don't count toward either.
 - Giving the same file twice to `compare` or `redraw` is refused, whether by a name, a link or `- < file`. A copy, or a plot that comes through a pipe, counts as another plot. Plots with no prices at all are refused too.
-- A redrawn plot keeps its plots' titles and notes, so an earlier loss of detail stays on record. A title that several of them share is kept once.
+- A redrawn plot keeps its plots' titles and notes, so an earlier doubt or loss of detail stays on record, even if `--market` now leaves out the market that it names. A title that several of them share is kept once.
 - The suitable number of rows is twice the square root of the larger market's number of quotes, from 5 to 20. The split that comes nearest is used, and the one with fewer rows on a tie. Digits are never dropped to get nearer, but over 50 rows brings advice to try `--precision`.
 - The rows reach every price within 1.5 interquartile ranges of its market's quartiles, or within one stem if that's farther. Prices beyond the rows are listed as extremes.
 - More than ten empty rows in a run are drawn as `...`.

@@ -64,11 +64,16 @@ A plot is a text file like the one drawn above. Its columns needn't line up, and
 
 A digit that its split row can't hold is an error, and so is a row out of order, or an extreme that lies among its market's other prices. A digit out of order in its row is a warning. If you write digits as they're quoted, add the line `Order: unsorted`. A stray digit that happens to fit where it landed can't be caught.
 
+A redrawn plot is sorted, so `redraw` and `compare` turn each warning about a market that they show into a note. Later redraws keep it like any other note, and `check` passes it.
+
+    Note: okra.txt:3, Makola: 42 is written after 47, so one of them may belong on another row.
+
 ## Limits
 - Finer prices are cut, never rounded.
 - Plots of different precision are refused until `--precision` is given.
 - A copy of a week, or a redrawn plot given with one of its own weeks, counts twice.
 - A list carries no precision, so a plot in steps of 10 needs `--precision 10` to come back from `prices` and `draw` as it was.
+- A list carries no notes either, so a doubt doesn't come back from `prices` and `draw`.
 
 ## What's proved, and what's tested
 Each part says what's proved for every input, and then where that proof stops. The proofs cover the runs that finish, and don't rule out a crash.

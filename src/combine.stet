@@ -1,4 +1,5 @@
 // Pools several plots' prices, market by market.
+import ./doubts
 import ./loss
 import ./price { Precision, Price }
 import ./survey { Market, Source, Survey }
@@ -105,7 +106,7 @@ pub fn combine(sources: [Source], asked: Precision?) -> Combined {
 
   claim if succeeds {
     result.losses == sources.flat_map(source => loss.describe(source, result.quotes.precision))
-      and result.quotes.notes == sources.flat_map(source => source.quotes.notes) + result.losses
+      and result.quotes.notes == sources.flat_map(source => notes_of(source)) + result.losses
   }
 
   // No price changes without being listed.
@@ -157,7 +158,7 @@ pub fn combine(sources: [Source], asked: Precision?) -> Combined {
     unit: shared_unit,
     precision,
     markets: pool(sources.flat_map(source => source.quotes.markets), precision),
-    notes: sources.flat_map(source => source.quotes.notes) + losses,
+    notes: sources.flat_map(source => notes_of(source)) + losses,
   }
 
   prove if asked is none and every source in sources { source.quotes.is_exact() } {
@@ -170,6 +171,8 @@ pub fn combine(sources: [Source], asked: Precision?) -> Combined {
 
   Combined { quotes, losses }
 }
+
+fn notes_of(source: Source) -> List<Text> { source.quotes.notes + doubts.describe(source) }
 
 fn list_losses(sources: [Source], precision: Precision) -> List<Text> {
   claim result == sources.flat_map(source => loss.describe(source, precision))

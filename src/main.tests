@@ -469,6 +469,16 @@ test "compare notes the chosen markets' doubts, each as its own file has it" wit
   })
 }
 
+test "a doubt keeps its plot's decimals, whatever its file is called" with scenarios {
+  (name, shown) = each(("a  b", "a b"), ("4 | 7", "4 | 7"), ("Key", "Key"), ("a\nb", "a\u{fffd}b"))
+  with_tool(() => {
+    scenarios.write_file(name, "Key: 4 | 5 = 4.5\n4 | 5 0")
+    once = run_command("redraw '{name}'")
+    expect notes_in(run_command("redraw -", input: once.stdout).stdout)
+      == ["Note: {shown}:2, Unnamed: 4.0 is written after 4.5, so {advice}."]
+  })
+}
+
 // The markets that are named with --market. None means all of them.
 type Choice { towns: List<(Town, Spelling)> } where towns.size <= 4
 

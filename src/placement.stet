@@ -275,7 +275,8 @@ pub fn check_order(rows: [Row], edit findings: Findings) {
   }
 }
 
-fn first_drop(digits: [Digit]) -> (Digit, Digit)? {
+// Returns the first two neighbors that are out of order, as they're read outward.
+pub fn first_drop(digits: [Digit]) -> (Digit, Digit)? {
   claim (result is none) == digits.is_sorted()
 
   for at in 1..digits.size {

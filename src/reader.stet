@@ -4,7 +4,7 @@ import ./findings { Findings }
 import ./placement
 import ./price { Precision, Price }
 import ./sheet { Row, Sheet }
-import ./survey { Market, Survey }
+import ./survey { Doubt, Market, Survey }
 
 spec fn times_on_rows(rows: [Row], side: Int, precision: Precision, quote: Price) -> Int {
   rows.sum(row => precision.times_on_row(row.stem, row.leaves.get(side) else [], quote))
@@ -74,7 +74,13 @@ pub fn read(text: Str, edit findings: Findings) -> Survey? {
 
     on_rows = recover(plot.rows, side, key.precision, edit findings)
     listed = extremes.recover(lists, side, on_rows, key.precision, edit findings)
-    markets.push(Market { name, prices: (on_rows + listed).sorted() })
+    doubts = if plot.is_sorted {
+      plot.rows.filter_map(row => doubt_on(row, side, key.precision))
+    } else {
+      []
+    }
+
+    markets.push(Market { name, prices: (on_rows + listed).sorted(), doubts })
   }
 
   if findings.has_errors() { return none }
@@ -117,4 +123,15 @@ fn row_prices(row: Row, side: Int, precision: Precision) -> List<Price>? {
   var found = List<Price>()
   for leaf in row.leaves[side] { found.push(try precision.price(row.stem, leaf)) }
   found
+}
+
+// Returns the prices that one side of a row gets its warning for. A row whose prices are too large
+// has none, and is an error.
+fn doubt_on(row: Row, side: Int, precision: Precision) -> Doubt? {
+  (inner, outer) = try placement.first_drop(row.leaves[side])
+  Doubt {
+    line: row.line,
+    inner: try precision.price(row.stem, inner),
+    outer: try precision.price(row.stem, outer),
+  }
 }

@@ -188,8 +188,16 @@ test "a leaf out of order gets a warning, unless the plot says that it's unsorte
     "p:1: warning: reading outward on the right, 0 comes after 8: {advice}",
     "p:2: warning: reading outward on the left, 1 comes after 2: {advice}",
   ]
-  expect markets_in(rows)
-    == [market_of("Left", "41 43 51 52"), market_of("Right", "40 45 48 51 51")]
+  expect markets_in(rows) == [
+    Market {
+      ..market_of("Left", "41 43 51 52"),
+      doubts: [Doubt { line: 2, inner: price.read("52"), outer: price.read("51") }],
+    },
+    Market {
+      ..market_of("Right", "40 45 48 51 51"),
+      doubts: [Doubt { line: 1, inner: price.read("48"), outer: price.read("40") }],
+    },
+  ]
   expect findings_for("{rows}\nOrder: unsorted") == []
   expect findings_for("Order: any") == ["p:1: error: the order is either `sorted` or `unsorted`"]
 }

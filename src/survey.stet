@@ -3,12 +3,15 @@ import unicode
 import ./findings { Mistake }
 import ./price { Precision, Price }
 
-// A price appears once for each time that it was quoted.
-pub data Market { name: Text, prices: List<Price> }
+// Two prices that are side by side on a row, where the one nearer the stem is the higher.
+pub data Doubt { line: Int, inner: Price, outer: Price }
+
+// A price appears once for each time that it was quoted. Combining turns the doubts into notes.
+pub data Market { name: Text, prices: List<Price>, doubts: List<Doubt> = [] }
 
 pub fn Market.is_named(self, name: Str) -> Bool { name_key(@name) == name_key(name) }
 
-pub fn Market.sorted(self) -> Market { Market { name: @name, prices: @prices.sorted() } }
+pub fn Market.sorted(self) -> Market { Market { ..self, prices: @prices.sorted() } }
 
 // All the prices that are listed under one name, as when each of `markets` is from some week's
 // plot.

@@ -1,6 +1,7 @@
+import ./combine
 import ./helpers { market_of, survey_of }
 import ./split { Split }
-import ./survey { Market }
+import ./survey { Market, Source }
 
 fn drawn(quotes: Survey, wanted: Split? = none) -> Text {
   draw(quotes, layout.arrange(quotes, wanted))
@@ -188,7 +189,10 @@ test "a damaged plot is either refused with an error, or can be drawn again" {
   characters[each(0..characters.size)] = each('|', '\n', ' ', '0', '9', '.', ':', '*', '₵')
   var findings = Findings()
   match reader.read(characters.map(character => "{character}").join(""), edit findings) {
-    some(quotes) => expect reads_back(drawn(quotes), quotes)
+    some(found) => {
+      quotes = combine.combine([Source { name: "damaged", quotes: found }], none).quotes
+      expect reads_back(drawn(quotes), quotes)
+    }
     none => expect findings.has_errors()
   }
 }
