@@ -548,3 +548,60 @@ test "each doubt about a chosen market is noted, and no other, however often it'
     expect run_command("check -", input: twice).exit_code == 0
   })
 }
+
+const spelled_week = """
+  Key: 2 | 4 | 5 = 42 and 45 cedis
+  Makola | | Kejetia
+  8 5 2 | 4 | 0 1 3
+  1 0 | 5 | 2
+  """
+
+const misspelled_week = """
+  Key: 2 | 4 | 5 = 42 and 45 cedis
+  Makolla | | Kejetia
+  9 | 4 | 4 6
+  7 5 3 | 5 | 0
+  """
+
+test "a week that misspells a chosen market is named, with what's left out of it" with scenarios {
+  with_tool(() => {
+    scenarios.write_file("w1.txt", spelled_week)
+    scenarios.write_file("w2.txt", misspelled_week)
+    compared = """
+      Market  Quotes  Lowest  Median  Highest
+      Makola       5      42      48       51
+
+      The median at Makola is 48 cedis.
+
+      """
+    expect run_command("compare w1.txt w2.txt -m Makola") == CommandResult {
+      stdout: compared,
+      stderr: "stemplot: w2.txt has no Makola. Left out: Makolla, Kejetia\n",
+    }
+
+    drawn = """
+      Key: 2 | 4 | 5 = 42 and 45 cedis
+
+      Kejetia |    | Makola
+      4 3 1 0 | 4L | 2
+            6 | 4H | 5 8
+          2 0 | 5L | 0 1
+
+      """
+    expect run_command("redraw w1.txt w2.txt -m Kejetia -m makola") == CommandResult {
+      stdout: drawn,
+      stderr: "stemplot: w2.txt has no makola. Left out: Makolla\n",
+    }
+  })
+}
+
+test "only a plot that both lacks a chosen market and has another is named" with scenarios {
+  with_tool(() => {
+    expect run_command("compare week third -m wa -m Ho -m WA").stderr
+      == "stemplot: third has no wa or Ho. Left out: Yeji\n"
+    expect run_command("compare week third -m Ho -m Yeji").stderr
+      == "stemplot: week has no Yeji. Left out: Wa\n"
+    expect run_command("compare week third -m Ho -m Bole")
+      == refused("there's no market called `Bole`")
+  })
+}
