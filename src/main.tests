@@ -605,3 +605,39 @@ test "only a plot that both lacks a chosen market and has another is named" with
       == refused("there's no market called `Bole`")
   })
 }
+
+// Returns the line that a plot gets if it lacks a chosen market, and has one that's left out.
+fn Visit.omission(self, file: Str, choice: Choice) -> Text? {
+  var seen = List<Town>(), missing = List<Text>()
+  for (town, spelling) in choice.towns {
+    if not @has(town) and not seen.has(town) { missing.push(spelling.of(town)) }
+    seen.push(town)
+  }
+
+  left_out = [@left, @right].filter(town => not choice.has(town)).map(town => @spelling.of(town))
+  if missing.is_empty() or left_out.is_empty() { return none }
+  "stemplot: {file} has no {missing.join(" or ")}. Left out: {left_out.join(", ")}"
+}
+
+test "no market is passed over in silence while its plot lacks a chosen one, even in a refusal" (
+  visits: Visits,
+  choice: Choice,
+  is_cut: Bool,
+) with scenarios {
+  var expected = List<Text>()
+  for at, visit in visits {
+    if choice.is_in(visits) and visit.omission("visit{at}", choice) is some(line) {
+      expected.push(line)
+    }
+  }
+
+  with_tool(() => {
+    arguments = choice.set_up(visits) + if is_cut { " --precision 10" } else { "" }
+    for command in ["compare", "redraw"] {
+      run = run_command("{command} {arguments}")
+      expect run.stderr.lines().filter(line => line.contains("Left out")).join("\n")
+        == expected.join("\n")
+      expect not run.stdout.contains("Left out")
+    }
+  })
+}
