@@ -1,7 +1,7 @@
 # Notes
 
 ## Open questions
-- Should `--market` say which plots it left out? If one week spells Makola as Makolla, `--market Makola` drops that week without a word. Saying so would also list every plot that's rightly about other markets.
+None.
 
 ## Rules that must always hold
 1. Each digit beside a stem is one quote, worth what the key says. Digits on the left are read outward from the center.
@@ -11,6 +11,7 @@
 5. A market's median is exact, with at least half of its quotes at or below it, and at least half at or above it.
 6. Prices in different units are never mixed.
 7. If a price that's drawn or compared came from digits that got a warning, the result says so, however often it's redrawn.
+8. `--market` never passes over a plot's market in silence while that plot lacks one that I asked for.
 
 ## Other rules
 - A price isn't negative, and has up to 11 digits and 6 decimals, so that all arithmetic is exact. A comma in a number is refused, since 1,250 has two readings.
@@ -24,6 +25,7 @@
 - Markets are matched by name, ignoring case and invisible characters, whichever side they're on. Without a heading they're called Left and Right, or Unnamed if there's one. A name needs a letter, and can't have `|`, `:` or `#`.
 - Units are matched by their words, ignoring case and invisible characters, and cedi, cedis, GHS, GH₵, GH¢ and ₵ are one word, with or without a full stop. A `/` is a word of its own, and isn't the same as `per`. A full stop at the end of a unit is dropped. Pesewas aren't converted, and a key with no unit only matches another with none.
 - `compare` follows the same rules on precision and units as `redraw`. With `--market`, plots that have none of those markets don't count toward either.
+- The line on what `--market` leaves out gives the missing names as they were first typed, and the others in the plot's order, even if they have no quotes. It comes before any refusal, except that a name that's in none of the plots is refused without it.
 - Giving the same file twice to `compare` or `redraw` is refused, whether by a name, a link or `- < file`. A copy, or a plot that comes through a pipe, counts as another plot. Plots with no prices at all are refused too.
 - A redrawn plot keeps its plots' titles and notes, so an earlier doubt or loss of detail stays on record, even if `--market` now leaves out the market that it names. A title that several of them share is kept once.
 - The suitable number of rows is twice the square root of the larger market's number of quotes, from 5 to 20. The split that comes nearest is used, and the one with fewer rows on a tie. Digits are never dropped to get nearer, but over 50 rows brings advice to try `--precision`.

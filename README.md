@@ -54,6 +54,10 @@ Run these in examples/.
 
 With `--precision 1` the plot is drawn, and that list goes beneath it as notes.
 
+`--market NAME`, or `-m NAME`, chooses a market. Spellings aren't guessed at, but a plot that lacks a chosen market, and has another that's left out, gets a line on standard error:
+
+    stemplot: w2.txt has no Makola. Left out: Makolla, Kejetia
+
 ## Writing a plot
 A plot is a text file like the one drawn above. Its columns needn't line up, and a line that starts with `#` is a comment.
 

@@ -87,6 +87,27 @@ pub fn select(sources: [Source], names: [Text]) -> List<Source> {
   chosen
 }
 
+// Says what `select` leaves out of a plot that lacks a named market, which it may have misspelled.
+pub fn omission(source: Source, names: [Text]) -> Text? {
+  // There's a line just when the plot lacks a chosen market, and has one that isn't chosen.
+  claim (result is not none)
+    == ((any name in names {
+      every market in source.quotes.markets { not market.is_named(name) }
+    })
+      and any market in source.quotes.markets {
+        every name in names { not market.is_named(name) }
+      })
+
+  markets = source.quotes.markets
+  missing = names.filter(name => not markets.any(market => market.is_named(name)))
+  left_out = markets.filter(market => not names.any(name => market.is_named(name)))
+  if missing.is_empty() or left_out.is_empty() { return none }
+
+  distinct = missing.group_by(name => survey.name_key(name)).values().map(same => same[0])
+  "{source.name} has no {distinct.join(" or ")}. "
+    + "Left out: {left_out.map(market => market.name).join(", ")}"
+}
+
 // Prices are only cut if the caller asks for a precision.
 pub fn combine(sources: [Source], asked: Precision?) -> Combined {
   require sources.size > 0

@@ -153,6 +153,16 @@ fn load_all(files: Files) -> List<Source> {
   sources
 }
 
+// Keeps the named markets, and says what's left out of each plot that lacks one of them.
+fn choose(sources: [Source], names: [Text]) -> List<Source> {
+  chosen = combine.select(sources, names)
+  for source in sources {
+    if combine.omission(source, names) is some(line) { tell("stemplot: {line}") }
+  }
+
+  chosen
+}
+
 // Combines the named markets, in the order of `names`, and reports any detail that's lost.
 fn gather(sources: [Source], names: [Text], precision: Precision?) -> Survey {
   // Only the order of the markets differs from what choosing and combining give.
@@ -165,7 +175,7 @@ fn gather(sources: [Source], names: [Text], precision: Precision?) -> Survey {
 
   claim if succeeds { result.is_exact() }
 
-  var combined = combine.combine(combine.select(sources, names), precision) catch refusal {
+  var combined = combine.combine(choose(sources, names), precision) catch refusal {
     reason = stop(:refused, refusal.message)
     for line in refusal.details { tell(line) }
     fail reason

@@ -115,7 +115,11 @@ test "markets can be chosen, and only their plots' precision counts" with scenar
       == refused("a plot has room for two markets. Choose with --market from Ho, Wa, Yeji")
     expect run_command("redraw week third -m yeji -m Wa --split whole").stdout.lines()[2..]
       == ["Yeji |   | Wa", " 9 0 | 3 |", "     | 4 | 5", "     | 5 | 0 8"]
-    expect run_command("redraw fine third -m Yeji") == run_command("redraw third")
+    expect run_command("redraw fine third -m Yeji") == CommandResult {
+      ..run_command("redraw third"),
+      stderr: "stemplot: fine has no Yeji. Left out: Wa, Ho\n",
+    }
+
     expect run_command("redraw week -m Bole") == refused("there's no market called `Bole`")
   })
 }
