@@ -645,3 +645,48 @@ test "no market is passed over in silence while its plot lacks a chosen one, eve
     }
   })
 }
+
+const seven_prices = """
+  Key: 0 | 42 | 5 = 42.0 and 42.5 cedis
+  Makola | | Kejetia
+   | 40 | 0 5 5
+   | 41 |
+  0 | 42 | 5
+  8 5 | 43 |
+  """
+
+test "a note of lost detail says when it only counts the chosen prices" with scenarios {
+  with_tool(() => {
+    scenarios.write_file("w1.txt", spelled_week)
+    scenarios.write_file("w3.txt", seven_prices)
+    cutting = "Cutting w3.txt from steps of 0.1 to steps of 1 changes"
+    compared = run_command("compare w1.txt w3.txt -m Makola --precision 1")
+    expect compared.exit_code == 0
+    expect compared.stdout == """
+      Market  Quotes  Lowest  Median  Highest
+      Makola       8      42      44       51
+
+      The median at Makola is 44 cedis.
+
+      Note: {cutting} 2 of the 3 prices chosen from it.
+      Note: w3.txt, Makola: 43.5 to 43, 43.8 to 43
+
+      """
+
+    expect run_command("redraw w1.txt w3.txt -m Kejetia") == refused(
+      "the plots differ in precision. To accept this loss, add --precision 1",
+      "{cutting} 3 of the 4 prices chosen from it.\n"
+        + "w3.txt, Kejetia: 40.5 to 40 (2 times), 42.5 to 42\n",
+    )
+  })
+}
+
+test "draw says so too, but only if a quote is left out" with scenarios {
+  (markets, ending) =
+    each(("-m Ho", "1 of the 1 price chosen from it."), ("-m Wa -m Ho", "1 of its 2 prices."))
+  with_tool(() => {
+    drawn = run_command("draw - --precision 1 {markets}", input: "Ho,4.5\nWa,7")
+    expect notes_in(drawn.stdout)[0]
+      == "Note: Cutting standard input from steps of 0.1 to steps of 1 changes {ending}"
+  })
+}
