@@ -690,3 +690,43 @@ test "draw says so too, but only if a quote is left out" with scenarios {
       == "Note: Cutting standard input from steps of 0.1 to steps of 1 changes {ending}"
   })
 }
+
+// Returns the sentence that counts what steps of 10 would cost a plot, if it's used and is finer.
+fn Visit.loss_summary(self, file: Str, choice: Choice) -> Text? {
+  sides = @sides().filter(side => choice.has(side.0))
+  if sides.is_empty() or @week.in_tens { return none }
+  chosen = sides.flat_map(side => side.1)
+  prices = if chosen.size == 1 { "1 price" } else { "{chosen.size} prices" }
+  is_whole_file = chosen.size == @week.left.size + @week.right.size
+  counted = if is_whole_file { "its {prices}" } else { "the {prices} chosen from it" }
+  changed = chosen.count(steps => steps % 10 != 0)
+  "Cutting {file} from steps of 1 to steps of 10 changes {changed} of {counted}."
+}
+
+fn summaries_in(output: Str) -> List<Text> {
+  lines = output.lines().map(line => "{line.trim_prefix("Note: ")}")
+  lines.filter(line => line.starts_with("Cutting "))
+}
+
+test "whatever is said of a file's number of prices is true, in a note or a refusal" (
+  visits: Visits,
+  choice: Choice,
+) with scenarios {
+  if not choice.is_in(visits) { return }
+  var expected = List<Text>()
+  for at, visit in visits {
+    if visit.loss_summary("visit{at}", choice) is some(line) { expected.push(line) }
+  }
+
+  used = visits.filter(visit => choice.has(visit.left) or choice.has(visit.right))
+  has_prices = Town.all.any(town => choice.has(town) and not cedis_at(town, used, 1).is_empty())
+  with_tool(() => {
+    arguments = choice.set_up(visits)
+    compared = run_command("compare {arguments} --precision 10")
+    expect summaries_in(compared.stderr) == expected
+    if has_prices { expect summaries_in(compared.stdout) == expected }
+    if used.any(visit => visit.week.in_tens) {
+      expect summaries_in(run_command("redraw {arguments}").stderr) == expected
+    }
+  })
+}
