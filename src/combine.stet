@@ -34,7 +34,11 @@ pub spec fn markets_of(sources: [Source]) -> [Market] {
 
 spec fn narrowed(source: Source, names: [Text]) -> Source {
   markets = source.quotes.markets.filter(market => names.any(name => market.is_named(name)))
-  Source { ..source, quotes: Survey { ..source.quotes, markets } }
+  is_partial = source.is_partial or any market in source.quotes.markets {
+    market.prices.size > 0 and every name in names { not market.is_named(name) }
+  }
+
+  Source { ..source, quotes: Survey { ..source.quotes, markets }, is_partial }
 }
 
 spec fn chosen_from(sources: [Source], names: [Text]) -> [Source] {
@@ -55,7 +59,8 @@ pub fn select(sources: [Source], names: [Text]) -> List<Source> {
     }
   }
 
-  // The other markets are left out, and each plot keeps its own name, key and notes.
+  // The other markets are left out, and each plot keeps its own name, key and notes. It's
+  // marked as partial just when it loses a quote.
   claim if succeeds {
     result == if names.is_empty() { sources } else { chosen_from(sources, names) }
   }
@@ -72,7 +77,11 @@ pub fn select(sources: [Source], names: [Text]) -> List<Source> {
     invariant every i in 0..at { identical(chosen[i], narrowed(sources[i], names)) }
     invariant every i in at..sources.size { identical(chosen[i], sources[i]) }
 
-    source.quotes.markets.retain(market => names.any(name => market.is_named(name)))
+    if source.quotes.markets.any(market => not market.is_among(names) and market.prices.size > 0) {
+      source.is_partial = true
+    }
+
+    source.quotes.markets.retain(market => market.is_among(names))
   }
 
   prove identical(chosen, sources.map(source => narrowed(source, names)))
@@ -100,7 +109,7 @@ pub fn omission(source: Source, names: [Text]) -> Text? {
 
   markets = source.quotes.markets
   missing = names.filter(name => not markets.any(market => market.is_named(name)))
-  left_out = markets.filter(market => not names.any(name => market.is_named(name)))
+  left_out = markets.filter(market => not market.is_among(names))
   if missing.is_empty() or left_out.is_empty() { return none }
 
   distinct = missing.group_by(name => survey.name_key(name)).values().map(same => same[0])

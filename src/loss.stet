@@ -90,8 +90,10 @@ fn line_of(start: Str, changes: [Text]) -> Text {
 }
 
 fn summary(source: Source, coarser: Precision, changed: Int) -> Text {
+  prices = source.quotes.size().with_noun("price", "prices")
+  counted = if source.is_partial { "the {prices} chosen from it" } else { "its {prices}" }
   "Cutting {source.name} from steps of {source.quotes.precision} to steps of {coarser} "
-    + "changes {changed} of its {source.quotes.size().with_noun("price", "prices")}."
+    + "changes {changed} of {counted}."
 }
 
 fn heading(source: Source, market: Market) -> Text { "{source.name}, {market.name}: " }

@@ -11,6 +11,8 @@ pub data Market { name: Text, prices: List<Price>, doubts: List<Doubt> = [] }
 
 pub fn Market.is_named(self, name: Str) -> Bool { name_key(@name) == name_key(name) }
 
+pub fn Market.is_among(self, names: [Text]) -> Bool { names.any(name => @is_named(name)) }
+
 pub fn Market.sorted(self) -> Market { Market { ..self, prices: @prices.sorted() } }
 
 // All the prices that are listed under one name, as when each of `markets` is from some week's
@@ -28,7 +30,11 @@ pub data Survey {
 }
 
 // A survey, and what messages call the file that it came from.
-pub data Source { name: Text, quotes: Survey }
+pub data Source {
+  name: Text,
+  quotes: Survey,
+  is_partial: Bool = false,  // whether some of the file's quotes have been left out
+}
 
 // The name of the only market, where none is given.
 pub const unnamed = "Unnamed"
