@@ -90,14 +90,17 @@ Each part says what's proved for every input, and then where that proof stops. T
 **Misplaced digits**
 - Proved: rows are split as their marks say, or are counted off in turn if they have none, or else the plot is refused. If they can be read in several ways, the one that misplaces the fewest digits is used. Every row is then checked, with one error for each digit that it can't hold, and one if it's out of order.
 - Proved: in a plot that's accepted, each price on a row is lower than all those on the rows below it, and no extreme lies among the prices on its market's rows.
-- Only tested: which half or fifth each mark stands for, which way is chosen on a tie, the warning about a digit out of order, and each message's words and line number.
+- Proved: unless the plot says that it's unsorted, a market has a doubt for each row whose digits on its side are out of order, and for no other. It holds the prices of two neighboring digits there that are out of order.
+- Only tested: which half or fifth each mark stands for, which way is chosen on a tie, the warning about a digit out of order, that the doubt names the same two digits, and each message's words and line number.
 
 **Combining plots**
 - Proved: choosing markets and pooling weeks gives each chosen market all of its own quotes, as many times as they were quoted, and no others. No price changes unless `--precision` is given, and then it only loses its finer digits.
 - Proved: plots are combined just when their units match, and they either share a precision or none is coarser than the one that was asked for.
 - Proved: each plot that's cut gets a note, and the quotes that change are counted for it. Every price that changes has an entry in the list of lost detail. The plots' earlier notes are kept.
+- Proved: each doubt about a chosen market gets a note, after its plot's own notes and before those of lost detail.
+- Proved: a plot has a line on what's left out just when it lacks a chosen market and has one that isn't chosen. No plots are combined without those lines being passed on for printing.
 - Proved: the prices, unit and notes that are drawn or compared are the ones that combining gave.
-- Only tested: whether two names, or two units, are the same; that the note shows its count, and each entry the right file, market, prices and number of quotes; that no unchanged price is listed; showing that list with a refusal; and noticing a file that's given twice.
+- Only tested: whether two names, or two units, are the same; that a note of lost detail shows its count, and says when that's only of the chosen prices; that each entry shows the right file, market, prices and number of quotes; that no unchanged price is listed; showing that list with a refusal; what a doubt's note shows, and the order of one plot's doubts; the names in the line on what's left out; and noticing a file that's given twice.
 
 **Drawing**
 - Proved: the layout puts each quote in exactly one place on its own market's side, either on a row that can hold it or among the extremes, and adds none. Its rows go upward.

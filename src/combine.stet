@@ -139,6 +139,11 @@ pub fn combine(sources: [Source], asked: Precision?) -> Combined {
       and result.quotes.notes == sources.flat_map(source => notes_of(source)) + result.losses
   }
 
+  // No doubt is lost when its prices are sorted in with the others.
+  claim if succeeds {
+    every source in sources { doubts.notes_every_doubt(result.quotes.notes, source) }
+  }
+
   // No price changes without being listed.
   claim if succeeds {
     every source in sources {
@@ -188,7 +193,7 @@ pub fn combine(sources: [Source], asked: Precision?) -> Combined {
     unit: shared_unit,
     precision,
     markets: pool(sources.flat_map(source => source.quotes.markets), precision),
-    notes: sources.flat_map(source => notes_of(source)) + losses,
+    notes: list_notes(sources) + losses,
   }
 
   prove if asked is none and every source in sources { source.quotes.is_exact() } {
@@ -199,10 +204,31 @@ pub fn combine(sources: [Source], asked: Precision?) -> Combined {
     nothing_is_cut(quotes.markets, sources, precision)
   }
 
+  prove every source in sources { doubts.notes_every_doubt(quotes.notes, source) } by {
+    doubts.more_notes_keep_doubts(list_notes(sources), quotes.notes, source)
+  }
+
   Combined { quotes, losses }
 }
 
-fn notes_of(source: Source) -> List<Text> { source.quotes.notes + doubts.describe(source) }
+fn list_notes(sources: [Source]) -> List<Text> {
+  claim result == sources.flat_map(source => notes_of(source))
+  claim every source in sources { doubts.notes_every_doubt(result, source) }
+
+  notes = sources.flat_map(source => notes_of(source))
+  prove every source in sources { doubts.notes_every_doubt(notes, source) } by {
+    doubts.more_notes_keep_doubts(notes_of(source), notes, source)
+  }
+
+  notes
+}
+
+fn notes_of(source: Source) -> List<Text> {
+  claim result == source.quotes.notes + doubts.describe(source)
+  claim doubts.notes_every_doubt(result, source)
+
+  source.quotes.notes + doubts.describe(source)
+}
 
 fn list_losses(sources: [Source], precision: Precision) -> List<Text> {
   claim result == sources.flat_map(source => loss.describe(source, precision))

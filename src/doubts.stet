@@ -7,6 +7,11 @@ pub spec fn notes_every_doubt(notes: [Text], source: Source) -> Bool {
   }
 }
 
+pub proof fn more_notes_keep_doubts(few: [Text], more: [Text], source: Source) {
+  require notes_every_doubt(few, source), every note in few { more.has(note) }
+  claim notes_every_doubt(more, source)
+}
+
 // Returns a note for each doubt, by line, and on one line from left to right.
 pub fn describe(source: Source) -> List<Text> {
   claim notes_every_doubt(result, source)
@@ -16,7 +21,14 @@ pub fn describe(source: Source) -> List<Text> {
     market.doubts.map(doubt => (doubt.line, wording(source, market, doubt)))
   })
 
-  notes.sorted_by(note => note.0).map(note => note.1)
+  prove every market in source.quotes.markets {
+    every doubt in market.doubts { notes.has((doubt.line, wording(source, market, doubt))) }
+  }
+
+  spec by_market = notes
+  by_line = notes.sorted_by(note => note.0)
+  prove every note in by_market { by_line.has(note) }
+  by_line.map(note => note.1)
 }
 
 fn wording(source: Source, market: Market, doubt: Doubt) -> Text {

@@ -155,6 +155,12 @@ fn load_all(files: Files) -> List<Source> {
 
 // Keeps the named markets, and says what's left out of each plot that lacks one of them.
 fn choose(sources: [Source], names: [Text]) -> List<Source> {
+  claim if succeeds {
+    every source in sources {
+      if combine.omission(source, names) is some(line) { tell("stemplot: {line}") called }
+    }
+  }
+
   chosen = combine.select(sources, names)
   for source in sources {
     if combine.omission(source, names) is some(line) { tell("stemplot: {line}") }
@@ -174,6 +180,7 @@ fn gather(sources: [Source], names: [Text], precision: Precision?) -> Survey {
   }
 
   claim if succeeds { result.is_exact() }
+  claim before combine.combine(_, _) { choose(sources, names) returned _ }
 
   var combined = combine.combine(choose(sources, names), precision) catch refusal {
     reason = stop(:refused, refusal.message)

@@ -278,6 +278,9 @@ pub fn check_order(rows: [Row], edit findings: Findings) {
 // Returns the first two neighbors that are out of order, as they're read outward.
 pub fn first_drop(digits: [Digit]) -> (Digit, Digit)? {
   claim (result is none) == digits.is_sorted()
+  claim if result is some((inner, outer)) {
+    outer < inner and any at in 1..digits.size { digits[at - 1] == inner and digits[at] == outer }
+  }
 
   for at in 1..digits.size {
     if digits[at] < digits[at - 1] { return (digits[at - 1], digits[at]) }
