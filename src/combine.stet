@@ -215,12 +215,7 @@ fn list_notes(sources: [Source]) -> List<Text> {
   claim result == sources.flat_map(source => notes_of(source))
   claim every source in sources { doubts.notes_every_doubt(result, source) }
 
-  notes = sources.flat_map(source => notes_of(source))
-  prove every source in sources { doubts.notes_every_doubt(notes, source) } by {
-    doubts.more_notes_keep_doubts(notes_of(source), notes, source)
-  }
-
-  notes
+  sources.flat_map(source => notes_of(source))
 }
 
 fn notes_of(source: Source) -> List<Text> {

@@ -25,10 +25,7 @@ pub fn describe(source: Source) -> List<Text> {
     every doubt in market.doubts { notes.has((doubt.line, wording(source, market, doubt))) }
   }
 
-  spec by_market = notes
-  by_line = notes.sorted_by(note => note.0)
-  prove every note in by_market { by_line.has(note) }
-  by_line.map(note => note.1)
+  notes.sorted_by(note => note.0).map(note => note.1)
 }
 
 fn wording(source: Source, market: Market, doubt: Doubt) -> Text {

@@ -9,10 +9,6 @@ proof fn choosing_keeps_markets(sources: [Source], names: [Text]) {
   if sources.last() is some(last) {
     earlier = sources[..sources.size - 1]
     choosing_keeps_markets(earlier, names)
-    prove identical(
-      chosen_from(sources, names),
-      chosen_from(earlier, names) + chosen_from([last], names),
-    )
   }
 }
 
