@@ -22,3 +22,16 @@ sort list list > expected
 # Ho has 66,667 quotes.
 median=$(grep '^Ho' list | cut -d, -f2 | sort -n | sed -n 33334p)
 "$PROGRAM" compare one -m Ho | grep -qF "The median at Ho is $median."
+
+# 200,000 quotes again, with a doubt on each side of every row.
+awk 'BEGIN {
+  print "Key: 4 | 5 = 45\nHo | | Wa"
+  for (stem = 0; stem < 50000; stem++) printf "1 2 | %d | 7 3\n", stem
+}' > doubtful
+
+"$PROGRAM" redraw doubtful > once 2> warnings
+"$PROGRAM" redraw once > twice 2> advice
+cmp once twice
+[ "$(grep -c '^Note: doubtful:.* is written after ' twice)" = 100000 ]
+"$PROGRAM" compare doubtful -m Wa > compared 2> warnings
+[ "$(grep -c '^Note: ' compared)" = 50000 ]

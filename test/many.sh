@@ -14,3 +14,7 @@ awk 'BEGIN {
 # This takes under a second. Work that grows with the square of the files takes minutes.
 timeout 30 "$PROGRAM" compare w* > out
 grep -q '^M7  *520  *47  *47  *47$' out
+
+# Each plot of the other 19 markets gets a line.
+timeout 30 "$PROGRAM" compare w* -m M7 > out 2> left_out
+[ "$(grep -c '^stemplot: w[0-9]* has no M7\. Left out: M[0-9]*$' left_out)" = 9880 ]
