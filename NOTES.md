@@ -25,7 +25,7 @@ None.
 - Markets are matched by name, ignoring case and invisible characters, whichever side they're on. Without a heading they're called Left and Right, or Unnamed if there's one. A name needs a letter, and can't have `|`, `:` or `#`.
 - Units are matched by their words, ignoring case and invisible characters, and cedi, cedis, GHS, GH₵, GH¢ and ₵ are one word, with or without a full stop. A `/` is a word of its own, and isn't the same as `per`. A full stop at the end of a unit is dropped. Pesewas aren't converted, and a key with no unit only matches another with none.
 - `compare` follows the same rules on precision and units as `redraw`. With `--market`, plots that have none of those markets don't count toward either.
-- The line on what `--market` leaves out gives the missing names as they were first typed, and the others in the plot's order, even if they have no quotes. It comes before any refusal, except that a name that's in none of the plots is refused without it.
+- The line on what `--market` leaves out gives the missing names as they were first typed, and the others in the plot's order, even if they have no quotes. It's printed even if the plots then can't be combined or drawn, but not if one of them has an error, or if a name is in none of them.
 - A note of lost detail counts "the 3 prices chosen from it" if `--market` leaves out any of the file's quotes, and otherwise "its 3 prices". Leaving out a market with no quotes doesn't change it.
 - Giving the same file twice to `compare` or `redraw` is refused, whether by a name, a link or `- < file`. A copy, or a plot that comes through a pipe, counts as another plot. Plots with no prices at all are refused too.
 - A redrawn plot keeps its plots' titles and notes, so an earlier doubt or loss of detail stays on record, even if `--market` now leaves out the market that it names. A title that several of them share is kept once.
