@@ -10,8 +10,11 @@ None.
 4. Plots of different precision are never combined without telling me which prices lose detail.
 5. A market's median is exact, with at least half of its quotes at or below it, and at least half at or above it.
 6. Prices in different units are never mixed.
-7. If a price that's drawn or compared came from digits that got a warning, the result says so, however often it's redrawn.
+7. If a price that's drawn, compared or followed by `trend` came from digits that got a warning, the result says so, however often it's redrawn.
 8. `--market` never passes over a plot's market in silence while that plot lacks one that I asked for.
+9. In `trend`, each chosen quote counts in exactly one row: that of its own market, and the week when it was quoted.
+10. A market's quotes from a known day are never counted from two plots, however often they've been redrawn.
+11. Dates change nothing in what `check`, `prices`, `compare`, `redraw` and `draw` say of plots that have none.
 
 ## Other rules
 - A price isn't negative, and has up to 11 digits and 6 decimals, so that all arithmetic is exact. A comma in a number is refused, since 1,250 has two readings.
@@ -24,10 +27,10 @@ None.
 - If a short plot with repeated, unmarked stems fits both halves and fifths, it's read in the way that misplaces fewer digits, and as halves on a tie. Likewise, rows that are all marked `*` are lower halves, unless upper halves misplace fewer.
 - Markets are matched by name, ignoring case and invisible characters, whichever side they're on. Without a heading they're called Left and Right, or Unnamed if there's one. A name needs a letter, and can't have `|`, `:` or `#`.
 - Units are matched by their words, ignoring case and invisible characters, and cedi, cedis, GHS, GH₵, GH¢ and ₵ are one word, with or without a full stop. A `/` is a word of its own, and isn't the same as `per`. A full stop at the end of a unit is dropped. Pesewas aren't converted, and a key with no unit only matches another with none.
-- `compare` follows the same rules on precision and units as `redraw`. With `--market`, plots that have none of those markets don't count toward either.
+- `compare` and `trend` follow the same rules on precision and units as `redraw`. With `--market`, plots that have none of those markets don't count toward either.
 - The line on what `--market` leaves out gives the missing names as they were first typed, and the others in the plot's order, even if they have no quotes. It's printed even if the plots then can't be combined or drawn, but not if one of them has an error, or if a name is in none of them.
 - A note of lost detail counts "the 3 prices chosen from it" if `--market` leaves out any of the file's quotes, and otherwise "its 3 prices". Leaving out a market with no quotes doesn't change it.
-- Giving the same file twice to `compare` or `redraw` is refused, whether by a name, a link or `- < file`. A copy, or a plot that comes through a pipe, counts as another plot. Plots with no prices at all are refused too.
+- Giving the same file twice to `compare`, `redraw` or `trend` is refused, whether by a name, a link or `- < file`. A copy, or a plot that comes through a pipe, counts as another plot, and only its dates can give it away. Plots with no prices at all are refused too.
 - A redrawn plot keeps its plots' titles and notes, so an earlier doubt or loss of detail stays on record, even if `--market` now leaves out the market that it names. A title that several of them share is kept once.
 - The suitable number of rows is twice the square root of the larger market's number of quotes, from 5 to 20. The split that comes nearest is used, and the one with fewer rows on a tie. Digits are never dropped to get nearer, but over 50 rows brings advice to try `--precision`.
 - The rows reach every price within 1.5 interquartile ranges of its market's quartiles, or within one stem if that's farther. Prices beyond the rows are listed as extremes.
@@ -35,3 +38,9 @@ None.
 - A list of prices has no key, so `draw` uses steps of 1, or finer ones if a price needs them. Final zeros don't count, so 4.50 takes steps of 0.1.
 - In a list, a comma between two digits only separates a market from its price under the heading `market,price`. Without that, `Stall 1,250` is refused, and `Stall 1, 250` is read.
 - `prices` puts a `'` before a market's name that a spreadsheet would run as a formula, and `draw` takes it off again.
+- A plot's dates may come in any order, and one that's repeated counts once. `unknown` may be in any case, like the plot's other words. The calendar begins on Monday 0001-01-01, so the year 0000 is an error.
+- `draw --date` takes whatever a `Date:` line does, including `unknown` and several dates.
+- A plot that gives no chosen quote can't clash with another, gives a redrawn plot no date, and needs none for `trend`.
+- Of several clashes, the one that's named is in the first file that clashes with an earlier one. It's that file's leftmost such market and earliest such day, with the market spelled as the earlier file has it.
+- A clash is refused before a difference in units or precision, and those before a plot that `trend` can't put in a week. Then the first plot with an unknown date is named, even if one that covers several weeks comes before it.
+- In `trend`, a change that rounds to no percent keeps its sign, as in `-0.0%`. From a median of 0 the percent is `n/a` even if nothing changed, and so it is in the market's sentence.
