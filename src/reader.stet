@@ -55,6 +55,7 @@ spec fn is_reading_of(quotes: Survey, plot: Sheet) -> Bool {
     and quotes.precision == key.precision
     and quotes.unit == key.unit
     and quotes.title == plot.title
+    and quotes.dates == plot.dates
     and quotes.notes == plot.notes
     and quotes.markets.size == plot.names.size
     and plot.has_even_rows()
@@ -107,7 +108,14 @@ pub fn read(text: Str, edit findings: Findings) -> Survey? {
   }
 
   if findings.has_errors() { return none }
-  Survey { title: plot.title, unit: key.unit, precision: key.precision, markets, notes: plot.notes }
+  Survey {
+    title: plot.title,
+    dates: plot.dates,
+    unit: key.unit,
+    precision: key.precision,
+    markets,
+    notes: plot.notes,
+  }
 }
 
 // Whether no price on one side of a row is too large.

@@ -338,3 +338,24 @@ test "a stray digit is pointed out on its own line, unless that row can hold it"
       [wrong_row(4 + (slip.on - 20) / width, "{leaf} on the {side}", range)]
     }
 }
+
+fn dates_in(rows: Str) -> Text {
+  var findings = Findings()
+  found = read(with_key(rows), edit findings) else panic("the plot was refused")
+  "{found.dates}"
+}
+
+test "a plot's dates may be on any line, and are unknown without one" {
+  expect dates_in(each("\u{feff}Date: 2026-12-08\n4 | 1", "4 | 1\nDATE :\u{a0}2026-12-08"))
+    == "2026-12-08"
+  expect dates_in("Date: unknown, 2026-12-08\n4 | 1") == "2026-12-08, unknown"
+  expect dates_in(each("4 | 1", "# Date: 2026-12-08", "Note: Date: 2026-12-08")) == "unknown"
+}
+
+test "a bad date, or a second line of them, is an error" {
+  wrong = each("2026-02-30", "8/12/2026", "")
+  expect findings_for("4 | 1\nDate: {wrong}")
+    == ["p:2: error: `{wrong}` isn't a date such as 2026-12-08, or `unknown`"]
+  expect findings_for("Date: 2026-12-08\nDate: 2026-12-09\n4 | 1")
+    == ["p:2: error: this is a second date: give each plot its own file"]
+}

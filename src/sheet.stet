@@ -1,4 +1,5 @@
 // A plot as it's written, line by line. The reader module works out what it means.
+import ./dates { Dates }
 import ./findings { Findings, Mistake }
 import ./key { Key }
 import ./leaves
@@ -32,6 +33,7 @@ pub data Extremes { line: Int, end: End, prices: List<List<Price>> }
 
 pub data Sheet {
   title: Text = "",
+  dates: Dates = Dates.unknown(),
   key: Key? = none,
   is_sorted: Bool = true,  // whether the leaves are meant to grow away from the stem
   notes: List<Text> = [],
@@ -50,7 +52,7 @@ pub spec fn Sheet.has_even_rows(self) -> Bool {
 spec fn Sheet.has_seen_key(self) -> Bool { @key is not none or not @settings_seen.has(:key) }
 
 // The lines of the form "Name: value".
-pub type Setting = title | key | order | note
+pub type Setting = title | date | key | order | note
 
 // Reads every line that it can, and adds a finding for each of the others.
 pub fn read(text: Str, edit findings: Findings) -> Sheet {
@@ -107,6 +109,7 @@ fn Sheet.read_setting(edit self, setting: Setting, value: Str) {
   _ = @settings_seen.push_unique(setting)
   match setting {
     :title => @title = value
+    :date => @dates = dates.read(value)
     :key => @key = key.read(value)
     :order => @is_sorted = match value.lower_ascii() {
       "sorted" => true

@@ -1,5 +1,6 @@
 // What a plot records, apart from how it's drawn.
 import unicode
+import ./dates { Dates }
 import ./findings { Mistake }
 import ./price { Precision, Price }
 
@@ -23,6 +24,7 @@ pub spec fn quoted_at(markets: [Market], name: Str) -> [Price] {
 
 pub data Survey {
   title: Text = "",
+  dates: Dates = Dates.unknown(),  // All of them count for all of the markets.
   unit: Text = "",
   precision: Precision,
   markets: List<Market>,

@@ -1,0 +1,47 @@
+// The days on which a plot's prices were quoted.
+import time { Date }
+import ./findings { Mistake }
+
+// The calendar has no year 0. It begins on a Monday, so each day's week has one.
+pub type Day = Date where it.year >= 1
+
+// The known days are each there once, earliest first.
+pub type Dates { pub readonly known: List<Day>, pub readonly has_unknown: Bool }
+
+const unknown_word = "unknown"
+
+pub fn Dates.unknown() -> Dates { Dates { known: [], has_unknown: true } }
+
+// With no day at all, the date is unknown.
+fn Dates.of(days: [Day], has_unknown: Bool) -> Dates {
+  var known = days.sorted()
+  known.dedup()
+  Dates { known, has_unknown: has_unknown or days.is_empty() }
+}
+
+pub Dates is Shown {
+  fn text(self) -> Text {
+    var words = @known.map(day => "{day}")
+    if @has_unknown { words.push(unknown_word) }
+    words.join(", ")
+  }
+}
+
+// Reads dates that are separated by commas.
+pub fn read(text: Str) -> Dates {
+  var days = List<Day>(), has_unknown = false
+  for piece in text.split(',') {
+    word = piece.trim()
+    if word.lower_ascii() == unknown_word {
+      has_unknown = true
+    } else {
+      day = parse_day(word)
+        else fail Mistake { message: "`{word}` isn't a date such as 2026-12-08, or `unknown`" }
+      days.push(day)
+    }
+  }
+
+  Dates.of(days, has_unknown)
+}
+
+fn parse_day(word: Str) -> Day? { Day.of(try Date.parse(word)) }
