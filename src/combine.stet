@@ -1,4 +1,5 @@
 // Pools several plots' prices, market by market.
+import ./dates { Dates }
 import ./doubts
 import ./loss
 import ./price { Precision, Price }
@@ -190,6 +191,7 @@ pub fn combine(sources: [Source], asked: Precision?) -> Combined {
   titles = sources.map(source => source.quotes.title).filter(title => not title.is_empty())
   quotes = Survey {
     title: Set.of(titles).keys().join("; "),
+    dates: pool_dates(sources),
     unit: shared_unit,
     precision,
     markets: pool(sources.flat_map(source => source.quotes.markets), precision),
@@ -209,6 +211,13 @@ pub fn combine(sources: [Source], asked: Precision?) -> Combined {
   }
 
   Combined { quotes, losses }
+}
+
+// A plot that gives no quote gives no date.
+fn pool_dates(sources: [Source]) -> Dates {
+  dates.union(sources.filter_map(source => {
+    if source.quotes.has_prices() { some(source.quotes.dates) } else { none }
+  }))
 }
 
 fn list_notes(sources: [Source]) -> List<Text> {

@@ -19,6 +19,10 @@ fn Dates.of(days: [Day], has_unknown: Bool) -> Dates {
   Dates { known, has_unknown: has_unknown or days.is_empty() }
 }
 
+pub fn union(all: [Dates]) -> Dates {
+  Dates.of(all.flat_map(own => own.known), all.any(own => own.has_unknown))
+}
+
 pub Dates is Shown {
   fn text(self) -> Text {
     var words = @known.map(day => "{day}")

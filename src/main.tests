@@ -730,3 +730,64 @@ test "whatever is said of a file's number of prices is true, in a note or a refu
     }
   })
 }
+
+// Writes a plot of one market, in cedis per bucket.
+fn write_dated(file: Str, days: Str, market: Str, rows: Str) {
+  scenarios.write_file(file, "Date: {days}\nKey: 4 | 5 = 45 cedis per bucket\n | {market}\n{rows}")
+}
+
+fn with_dated_plots(scene: fn()) {
+  with_tool(() => {
+    scenarios.write_file(
+      "w1.txt",
+      """
+        Date: 2026-12-08
+        Key: 2 | 4 | 5 = 42 and 45 cedis per bucket
+        Makola | | Kejetia
+        8 5 2 | 4 | 0 1 3
+        1 0 | 5 | 2
+        """,
+    )
+    write_dated("w2.txt", "2026-12-17", "Makola", "4 | 9\n5 | 3 5 7")
+    scenarios.write_file("old.txt", "Key: 4 | 5 = 45 cedis per bucket\n | Makola\n4 | 4\n")
+    scene()
+  })
+}
+
+test "redraw keeps its plots' dates, just above the key" with scenarios {
+  with_dated_plots(() => {
+    write_dated("yeji.txt", "2026-12-01", "Yeji", "4 | 1")
+    stdout = """
+      Title: Tomatoes
+      Date: 2026-12-08, 2026-12-17, unknown
+      Key: 4 | 5 = 45 cedis per bucket
+
+         | Makola
+      4L | 2 4
+      4H | 5 8 9
+      5L | 0 1 3
+      5H | 5 7
+
+      """
+    expect run_command("redraw old.txt w2.txt w1.txt yeji.txt -m Makola --title Tomatoes")
+      == CommandResult { stdout, stderr: "stemplot: yeji.txt has no Makola. Left out: Yeji\n" }
+    expect run_command("redraw -", input: stdout) == CommandResult { stdout }
+  })
+}
+
+test "a plot that gives no quote gives no date, not even an unknown one" with scenarios {
+  with_dated_plots(() => {
+    input = "Date: {each("2026-12-01", "unknown")}\nKey: 4 | 5 = 45 cedis per bucket\n"
+      + "Makola | | Yeji\n | 4 | 1"
+    expect run_command("redraw w2.txt - -m Makola", input: input) == run_command("redraw w2.txt")
+    expect run_command("redraw old.txt - -m Makola", input: input) == run_command("redraw old.txt")
+  })
+}
+
+test "a plot whose only date is unknown is like one with no line of dates" with scenarios {
+  command = each("check", "prices", "compare", "redraw")
+  with_tool(() => {
+    expect run_command("{command} -", input: "Date: unknown\n{week}")
+      == run_command("{command} -", input: week)
+  })
+}

@@ -51,6 +51,8 @@ pub spec fn Survey.is_exact(self) -> Bool {
 // The number of quotes.
 pub fn Survey.size(self) -> Int { @markets.sum(market => market.prices.size) }
 
+pub fn Survey.has_prices(self) -> Bool { @markets.any(market => market.prices.size > 0) }
+
 // The notes as they end a plot or a report, after a blank line.
 pub fn Survey.footnotes(self) -> Text {
   if @notes.is_empty() { "" } else { "\n" + @notes.map(note => "Note: {note}\n").join("") }

@@ -20,6 +20,7 @@ pub fn draw(quotes: Survey, plan: Layout) -> Text {
 
   var text = ""
   if not quotes.title.is_empty() { text += "Title: {quotes.title}\n" }
+  if not quotes.dates.known.is_empty() { text += "Date: {quotes.dates}\n" }
   example = Key { precision: quotes.precision, unit: quotes.unit }.write(
     plan.rows[0].stem,
     is_back_to_back: quotes.markets.size == 2,
@@ -32,7 +33,8 @@ pub fn draw(quotes: Survey, plan: Layout) -> Text {
 }
 
 // Whether `text` is a faultless plot of just these prices, each in its market as many times, with
-// the same precision, unit, title and notes. A note can name a file, whose spacing isn't kept.
+// the same precision, unit, title, dates and notes. A note can name a file, whose spacing isn't
+// kept.
 fn reads_back(text: Str, quotes: Survey) -> Bool {
   var findings = Findings()
   found = reader.read(text, edit findings) else return false

@@ -1,4 +1,5 @@
 import ./combine
+import ./dates
 import ./helpers { market_of, survey_of }
 import ./split { Split }
 import ./survey { Market, Source }
@@ -64,6 +65,14 @@ test "the check refuses a plot that loses or changes its title, its unit or a no
     ("3 3 1", "1 3 3"),
   )
   expect not reads_back(text.replace(right, wrong), sample())
+}
+
+test "the check refuses a plot that loses or changes a date" {
+  quotes = Survey { ..sample(), dates: dates.read("2026-12-08, 2026-12-17, unknown") }
+  text = drawn(quotes)
+  expect reads_back(text, quotes)
+  (right, wrong) = each(("Date:", "#"), (", unknown", ""), ("2026-12-08, ", ""), ("-17", "-18"))
+  expect not reads_back(text.replace(right, wrong), quotes)
 }
 
 // Mostly close together, so that there are repeats, split rows and extremes.
