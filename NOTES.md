@@ -39,7 +39,7 @@ None.
 - In a list, a comma between two digits only separates a market from its price under the heading `market,price`. Without that, `Stall 1,250` is refused, and `Stall 1, 250` is read.
 - `prices` puts a `'` before a market's name that a spreadsheet would run as a formula, and `draw` takes it off again.
 - A plot's dates may come in any order, and one that's repeated counts once. `unknown` may be in any case, like the plot's other words. The calendar begins on Monday 0001-01-01, so the year 0000 is an error.
-- `draw --date` takes whatever a `Date:` line does, including `unknown` and several dates.
+- `draw --date` takes whatever a `Date:` line does, including `unknown` and several dates. If it's given more than once, every date is kept.
 - A plot that gives no chosen quote can't clash with another, gives a redrawn plot no date, and needs none for `trend`.
 - Of several clashes, the one that's named is in the first file that clashes with an earlier one. It's that file's leftmost such market and earliest such day, with the market spelled as the earlier file has it.
 - A clash is refused before a difference in units or precision, and those before a plot that `trend` can't put in a week. Then the first plot with an unknown date is named, even if one that covers several weeks comes before it.

@@ -31,6 +31,14 @@ pub Dates is Shown {
   }
 }
 
+pub Dates is FromText {
+  misfit = "must be a date such as 2026-12-08"
+
+  fn read(text: Str) -> Dates? {
+    some(read(text)) catch _ { none }
+  }
+}
+
 // Reads dates that are separated by commas.
 pub fn read(text: Str) -> Dates {
   var days = List<Day>(), has_unknown = false

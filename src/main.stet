@@ -4,6 +4,7 @@ import io
 import printf
 import ./combine
 import ./compare
+import ./dates { Dates }
 import ./findings { Findings }
 import ./key
 import ./layout
@@ -38,7 +39,8 @@ data Drawing {
 }
 
 data Listing {
-  unit: Unit?,  // what the prices are counted in, such as "cedis per kg"
+  unit: Unit?,         // what the prices are counted in, such as "cedis per kg"
+  dates: List<Dates>,  // when the prices were quoted, such as 2026-12-08
 }
 
 Command is cli.Cli
@@ -50,6 +52,8 @@ Comparing is cli.Cli {
 Drawing is cli.Cli {
   markets as "-m --market NAME", precision as "--precision STEP", split as "--split"
 }
+
+Listing is cli.Cli { dates as "--date DATE" }
 
 type Files = List<cli.FileOrDash> where it.size > 0
 type Unit = Text where key.is_unit(it), "has to be words, such as cedis"
@@ -130,7 +134,7 @@ fn load(
   Source { name, quotes: try quotes }
 }
 
-fn load_list(file: cli.FileOrDash, unit: Str, precision: Precision?) -> Source {
+fn load_list(file: cli.FileOrDash, listing: Listing, precision: Precision?) -> Source {
   coarsest = precision else Precision.ones()
   var seen = Set<Origin>()
   var source = load(
@@ -138,7 +142,8 @@ fn load_list(file: cli.FileOrDash, unit: Str, precision: Precision?) -> Source {
     edit seen,
     (text, edit findings) => price_list.read(text, coarsest, edit findings),
   ) else fail Stop.refused
-  source.quotes.unit = survey.tidy(unit)
+  source.quotes.unit = survey.tidy(listing.unit else "")
+  source.quotes.dates = dates.union(listing.dates)
   source
 }
 
@@ -237,7 +242,7 @@ fn run(command: Command) {
     }
     :redraw(files, options) => draw_plot(load_all(files), options)
     :draw(file, options, listing) => {
-      draw_plot([load_list(file, listing.unit else "", options.precision)], options)
+      draw_plot([load_list(file, listing, options.precision)], options)
     }
   }
 }

@@ -791,3 +791,44 @@ test "a plot whose only date is unknown is like one with no line of dates" with 
       == run_command("{command} -", input: week)
   })
 }
+
+test "draw dates a list" with scenarios {
+  with_tool(() => {
+    stdout = """
+      Date: 2026-12-08
+      Key: 4 | 5 = 45 cedis
+
+         | Makola
+      4t | 2
+      4f | 5
+      4s |
+      4. |
+      5* | 1
+
+      """
+    input = "Makola,42\nMakola,45\nMakola,51\n"
+    expect run_command("draw - --unit cedis --date 2026-12-08", input: input)
+      == CommandResult { stdout }
+    expect run_command("draw - --date unknown", input: input) == run_command("draw -", input: input)
+  })
+}
+
+test "draw keeps every date that it's given" with scenarios {
+  options = each("--date '2026-12-09, 2026-12-08'", "--date 2026-12-09 --date 2026-12-08")
+  with_tool(() => {
+    drawn = run_command("draw - {options}", input: "41")
+    expect drawn.stdout.starts_with("Date: 2026-12-08, 2026-12-09\nKey: ")
+  })
+}
+
+test "a bad date is a fault in a plot, and a bad option to draw" with scenarios {
+  wrong = each("2026-02-30", "8/12/2026", "")
+  with_tool(() => {
+    drawn = run_command("draw - --date '{wrong}'", input: "41")
+    expect drawn.exit_code == 2 and drawn.stdout == ""
+
+    stderr = "standard input:1: error: `{wrong}` isn't a date such as 2026-12-08, or `unknown`\n"
+    expect run_command("redraw -", input: "Date: {wrong}\n{week}")
+      == CommandResult { exit_code: 1, stderr }
+  })
+}
