@@ -1,4 +1,5 @@
 // Pools several plots' prices, market by market.
+import ./clash
 import ./dates { Dates }
 import ./doubts
 import ./loss
@@ -178,6 +179,7 @@ pub fn combine(sources: [Source], asked: Precision?) -> Combined {
 
   claim if succeeds { result.quotes.is_exact() }
 
+  if clash.describe(sources) is some(message) { fail Refusal { message } }
   shared_unit = common_unit(sources)
   precision = common_precision(sources, asked)
   losses = list_losses(sources, precision)

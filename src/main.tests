@@ -832,3 +832,63 @@ test "a bad date is a fault in a plot, and a bad option to draw" with scenarios 
       == CommandResult { exit_code: 1, stderr }
   })
 }
+
+const two_weeks = """
+  Date: 2026-12-08, 2026-12-17
+  Key: 4 | 5 = 45 cedis per bucket
+
+     | Makola
+  4L | 2
+  4H | 5 8 9
+  5L | 0 1 3
+  5H | 5 7
+
+  """
+
+fn doubled(files: Str, market: Str, day: Str) -> CommandResult {
+  refused("{files} both have {market} on {day}, which would double its quotes")
+}
+
+test "a redrawn plot is refused with one of its own weeks" with scenarios {
+  command = each("compare", "redraw")
+  with_dated_plots(() => {
+    expect run_command("redraw w1.txt w2.txt -m Makola").stdout == two_weeks
+    scenarios.write_file("both.txt", two_weeks)
+    expect run_command("{command} both.txt w1.txt")
+      == doubled("both.txt and w1.txt", "Makola", "2026-12-08")
+    expect run_command("{command} w2.txt old.txt both.txt")
+      == doubled("w2.txt and both.txt", "Makola", "2026-12-17")
+  })
+}
+
+test "a clash is found whatever the spelling, and comes before other refusals" with scenarios {
+  with_dated_plots(() => {
+    input = "Date: 2026-12-08, unknown\nKey: 4 | 5 = 4.5 pesewas\n | KEJETIA\n4 | 1"
+    expect run_command("compare w1.txt -", input: input)
+      == doubled("w1.txt and standard input", "Kejetia", "2026-12-08")
+  })
+}
+
+test "only a chosen market with quotes in both plots, on a known day, is a clash" with scenarios {
+  (days, market, rows, options) = each(
+    ("2026-12-09", "Makola", "4 | 1", ""),
+    ("unknown", "Makola", "4 | 1", "old.txt"),
+    ("2026-12-08", "Yeji", "4 | 1", ""),
+    ("2026-12-08", "Makola", "4 |", ""),
+    ("2026-12-08", "Makola", "4 | 1", "-m Kejetia"),
+    ("2026-12-09, 2026-12-09", "Makola", "4 | 1", ""),
+  )
+  with_dated_plots(() => {
+    write_dated("other.txt", days, market, rows)
+    expect run_command("compare w1.txt other.txt {options}").exit_code == 0
+  })
+}
+
+test "all of a redrawn plot's dates count for all of its markets" with scenarios {
+  with_dated_plots(() => {
+    write_dated("yeji.txt", "2026-12-08", "Yeji", "4 | 1")
+    scenarios.write_file("both.txt", run_command("redraw yeji.txt w2.txt").stdout)
+    expect run_command("compare w1.txt both.txt")
+      == doubled("w1.txt and both.txt", "Makola", "2026-12-08")
+  })
+}
