@@ -302,7 +302,7 @@ fn pool(markets: [Market], precision: Precision) -> List<Market> {
 }
 
 // Puts one market's prices from several plots in order.
-fn merge(weeks: [Market], precision: Precision) -> List<Price> {
+pub fn merge(weeks: [Market], precision: Precision) -> List<Price> {
   // Even when prices are cut, no quote is dropped or added.
   claim result.size == weeks.sum(week => week.prices.size)
 

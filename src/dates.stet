@@ -23,6 +23,13 @@ pub fn union(all: [Dates]) -> Dates {
   Dates.of(all.flat_map(own => own.known), all.any(own => own.has_unknown))
 }
 
+// Returns the Monday of the week that all of the dates are known to be in, if there is one.
+pub fn Dates.week(self) -> Date? {
+  if @has_unknown { return none }
+  monday = @known[0].monday()
+  if @known.all(day => day.monday() == monday) { monday } else { none }
+}
+
 pub Dates is Shown {
   fn text(self) -> Text {
     var words = @known.map(day => "{day}")

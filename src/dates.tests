@@ -30,3 +30,17 @@ test "whatever dates are written read back the same" (days: List<Day>, has_unkno
   written = Dates.of(days, has_unknown)
   expect read("{written}") == written
 }
+
+test "a week runs from Monday to Sunday, and is named by its Monday" {
+  (days, monday) = each(
+    ("2026-12-07, 2026-12-13", "2026-12-07"),
+    ("2026-12-31, 2027-01-03", "2026-12-28"),
+    ("2028-03-01", "2028-02-28"),
+    ("1969-12-28", "1969-12-22"),
+    ("0001-01-01, 0001-01-07", "0001-01-01"),
+    ("9999-12-31", "9999-12-27"),
+  )
+  expect read(days).week() == Date.parse(monday)
+  expect read(each("2026-12-13, 2026-12-14", "2025-12-08, 2026-12-08", "{days}, unknown")).week()
+    is none
+}
