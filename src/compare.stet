@@ -4,11 +4,11 @@ import ./price { Price }
 import ./survey { Market, Survey }
 
 // It has one more place than a price, so the point halfway between two prices is exact.
-type Median = Decimal(7)
+pub type Median = Decimal(7)
 
 type Standing { name: Text, median: Median, sorted: List<Price> }
 
-fn median(sorted: [Price]) -> Median {
+pub fn median(sorted: [Price]) -> Median {
   proved require sorted.size > 0 and sorted.is_sorted()
 
   // It's the middle price, or halfway between the two middle ones.
@@ -47,7 +47,12 @@ pub fn report(quotes: Survey) -> Text {
   require quotes.size() > 0
 
   ranking = quotes.markets.filter_map(standing).sorted_by(own => own.median)
-  var text = "{tabulate(ranking, quotes)}\n{verdict(ranking, quotes)}"
+  "{tabulate(ranking, quotes)}\n{verdict(ranking, quotes)}{ending(quotes)}"
+}
+
+// Ends a report with the markets that have no quotes, and then the notes.
+pub fn ending(quotes: Survey) -> Text {
+  var text = ""
   for market in quotes.markets {
     if market.prices.is_empty() { text += "{market.name} has no quotes.\n" }
   }
@@ -82,6 +87,6 @@ fn verdict(ranking: [Standing], quotes: Survey) -> Text {
   text
 }
 
-fn with_unit(amount: Median, quotes: Survey) -> Text {
+pub fn with_unit(amount: Median, quotes: Survey) -> Text {
   "{quotes.precision.trim_zeros(amount.text())} {quotes.unit}".trim_end()
 }
