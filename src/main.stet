@@ -13,6 +13,8 @@ import ./price_list
 import ./reader
 import ./split { Split }
 import ./survey { Source, Survey }
+import ./trend
+import ./weeks
 import ./writer
 
 // A plot with more rows than this comes with advice on how to shorten it.
@@ -23,11 +25,12 @@ type Command =
   | prices(plot: cli.FileOrDash)                  // list every price in a plot, as CSV
   | check(plots: Files)                           // look for misplaced digits and other mistakes
   | compare(plots: Files, Comparing)              // compare the markets by their medians
+  | trend(plots: Files, Comparing)                // follow each market's median from week to week
   | redraw(plots: Files, Drawing)                 // combine plots, and draw them as one
   | draw(list: cli.FileOrDash, Drawing, Listing)  // draw a plot from a CSV list of prices
 
 data Comparing {
-  markets: List<Text>,    // compare only these markets
+  markets: List<Text>,    // use only these markets
   precision: Precision?,  // cut prices to this step, such as 1 or 0.1, and list what's lost
 }
 
@@ -62,6 +65,9 @@ type Words = Text where survey.is_printable(it), "can't have a control character
 // Where an input comes from, by whatever name or link it's reached.
 type Origin = standard_input | file(device: Int, inode: Int)
 
+// The plots with just their chosen markets, and the pool of them all.
+type Gathered { chosen: List<Source>, quotes: Survey }
+
 // Why a run ends early. The details have been printed by then.
 table Stop    | exit_code: u8 {
   refused     | 1
@@ -71,15 +77,21 @@ table Stop    | exit_code: u8 {
 
 // Whatever is drawn or compared is what `gather` returned, so its rules hold for every command.
 claim before writer.draw(quotes, _) {
-  last gather returned gathered and quotes == Survey { ..gathered, title: quotes.title }
+  last gather returned gathered and quotes == Survey { ..gathered.quotes, title: quotes.title }
 }
 
-claim before compare.report(quotes) { last gather returned gathered and quotes == gathered }
+claim before compare.report(quotes) { last gather returned gathered and quotes == gathered.quotes }
 
 fn tell(message: Str) { io.print_error(printf.replace_control_chars(message)) }
 
 fn stop(reason: Stop, message: Str) -> Stop {
   tell("stemplot: {message}")
+  reason
+}
+
+fn refuse(refusal: combine.Refusal) -> Stop {
+  reason = stop(:refused, refusal.message)
+  for line in refusal.details { tell(line) }
   reason
 }
 
@@ -175,32 +187,35 @@ fn choose(sources: [Source], names: [Text]) -> List<Source> {
 }
 
 // Combines the named markets, in the order of `names`, and reports any detail that's lost.
-fn gather(sources: [Source], names: [Text], precision: Precision?) -> Survey {
+fn gather(sources: [Source], names: [Text], precision: Precision?) -> Gathered {
   // Only the order of the markets differs from what choosing and combining give.
   claim if succeeds {
     combine.select(sources, names) returns chosen
       and combine.combine(chosen, precision) returns pooled
-      and is_permutation(result.markets, pooled.quotes.markets)
-      and result == Survey { ..pooled.quotes, markets: result.markets }
+      and result.chosen == chosen
+      and is_permutation(result.quotes.markets, pooled.quotes.markets)
+      and result.quotes == Survey { ..pooled.quotes, markets: result.quotes.markets }
   }
 
-  claim if succeeds { result.is_exact() }
+  claim if succeeds { result.quotes.is_exact() }
   claim before combine.combine(_, _) { choose(sources, names) returned _ }
 
-  var combined = combine.combine(choose(sources, names), precision) catch refusal {
-    reason = stop(:refused, refusal.message)
-    for line in refusal.details { tell(line) }
-    fail reason
-  }
-
+  chosen = choose(sources, names) catch refusal { fail refuse(refusal) }
+  var combined = combine.combine(chosen, precision) catch refusal { fail refuse(refusal) }
   for line in combined.losses { tell(line) }
   if combined.quotes.size() == 0 { fail stop(:refused, "there are no prices") }
   combined.quotes.markets.sort_by(market => names.find_where(name => market.is_named(name)) else 0)
-  combined.quotes
+  Gathered { chosen, quotes: combined.quotes }
+}
+
+fn follow_weeks(sources: [Source], options: Comparing) {
+  gathered = gather(sources, options.markets, options.precision)
+  markets = weeks.follow(gathered.chosen, gathered.quotes) catch refusal { fail refuse(refusal) }
+  print(trend.report(markets, gathered.quotes))
 }
 
 fn draw_plot(sources: [Source], options: Drawing) {
-  var quotes = gather(sources, options.markets, options.precision)
+  var quotes = gather(sources, options.markets, options.precision).quotes
   if quotes.markets.size > 2 {
     names = quotes.markets.map(market => market.name).join(", ")
     fail stop(:refused, "a plot has room for two markets. Choose with --market from {names}")
@@ -238,8 +253,9 @@ fn run(command: Command) {
     :prices(file) => print(price_list.write(load_all([file])[0].quotes))
     :check(files) => check_plots(files)
     :compare(files, options) => {
-      print(compare.report(gather(load_all(files), options.markets, options.precision)))
+      print(compare.report(gather(load_all(files), options.markets, options.precision).quotes))
     }
+    :trend(files, options) => follow_weeks(load_all(files), options)
     :redraw(files, options) => draw_plot(load_all(files), options)
     :draw(file, options, listing) => {
       draw_plot([load_list(file, listing, options.precision)], options)

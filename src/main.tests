@@ -749,6 +749,7 @@ fn with_dated_plots(scene: fn()) {
         """,
     )
     write_dated("w2.txt", "2026-12-17", "Makola", "4 | 9\n5 | 3 5 7")
+    write_dated("w5.txt", "2027-01-05", "Makola", "5 | 0 3")
     scenarios.write_file("old.txt", "Key: 4 | 5 = 45 cedis per bucket\n | Makola\n4 | 4\n")
     scene()
   })
@@ -850,7 +851,7 @@ fn doubled(files: Str, market: Str, day: Str) -> CommandResult {
 }
 
 test "a redrawn plot is refused with one of its own weeks" with scenarios {
-  command = each("compare", "redraw")
+  command = each("compare", "redraw", "trend")
   with_dated_plots(() => {
     expect run_command("redraw w1.txt w2.txt -m Makola").stdout == two_weeks
     scenarios.write_file("both.txt", two_weeks)
@@ -890,5 +891,110 @@ test "all of a redrawn plot's dates count for all of its markets" with scenarios
     scenarios.write_file("both.txt", run_command("redraw yeji.txt w2.txt").stdout)
     expect run_command("compare w1.txt both.txt")
       == doubled("w1.txt and both.txt", "Makola", "2026-12-08")
+  })
+}
+
+test "trend follows each market's median, whatever the files' order" with scenarios {
+  with_dated_plots(() => {
+    stdout = """
+      Market   Week        Quotes  Median  Change  Percent
+      Makola   2026-12-07       5      48
+      Makola   2026-12-14       4      54      +6   +12.5%
+      Makola   2027-01-04       2    51.5    -2.5    -4.6%  over 3 weeks
+      Kejetia  2026-12-07       4      42
+
+      At Makola the median went from 48 to 51.5 cedis per bucket (+7.3%).
+      At Kejetia the median was 42 cedis per bucket.
+
+      """
+    expect run_command("trend w5.txt w1.txt w2.txt") == CommandResult { stdout }
+  })
+}
+
+test "trend pools a week's plots, and lists the markets in the order of --market" with scenarios {
+  with_tool(() => {
+    one = "Key: 8 | 5 = 85 cedis\n"
+    two = "Key: 2 | 8 | 5 = 82 and 85 cedis\n"
+    for (file, text) in [
+      ("a.txt", "Date: 2026-12-21, 2026-12-24\n{two}Makola | | Kejetia\n8 | 7 | 9\n2 0 | 8 | 1\n"),
+      ("b.txt", "Date: 2026-12-28\n{two}Kejetia | | Makola\n9 | 7 |\n | 8 | 0 1\n"),
+      ("c.txt", "Date: 2027-01-03\n{one} | MAKOLA\n8 | 6\n"),
+      ("d.txt", "Date: 2027-01-04\n{one} | Makola\n8 | 1\n"),
+      ("e.txt", "Date: 2027-01-04\n{one} | Kejetia\n7 | 7\n8 | 3\n"),
+    ] {
+      scenarios.write_file(file, text)
+    }
+
+    stdout = """
+      Market   Week        Quotes  Median  Change  Percent
+      Kejetia  2026-12-21       2      80
+      Kejetia  2026-12-28       1      79      -1    -1.3%
+      Kejetia  2027-01-04       2      80      +1    +1.3%
+      Makola   2026-12-21       3      80
+      Makola   2026-12-28       3      81      +1    +1.3%
+      Makola   2027-01-04       1      81       0     0.0%
+
+      At Kejetia the median went from 80 to 80 cedis (0.0%).
+      At Makola the median went from 80 to 81 cedis (+1.3%).
+
+      """
+    expect run_command("trend a.txt b.txt c.txt d.txt e.txt -m Kejetia -m Makola")
+      == CommandResult { stdout }
+  })
+}
+
+test "trend chooses markets, cuts prices and keeps notes as compare does" with scenarios {
+  with_dated_plots(() => {
+    scenarios.write_file("yeji.txt", "Key: 4 | 5 = 45 cedis per kg\n | Yeji\n4 | 1\n")
+    scenarios.write_file(
+      "fine.txt",
+      """
+        Key: 42 | 5 = 42.5 cedis per bucket
+        Date: 2026-12-15
+        Note: new scales
+         | Makola
+        42 | 0
+        43 | 8 5
+        """,
+    )
+    stdout = """
+      Market  Week        Quotes  Median  Change  Percent
+      Makola  2026-12-07       5      48
+      Makola  2026-12-14       3      43      -5   -10.4%
+
+      At Makola the median went from 48 to 43 cedis per bucket (-10.4%).
+
+      Note: new scales
+      Note: fine.txt:6, Makola: 43.5 is written after 43.8, so {advice}.
+      Note: Cutting fine.txt from steps of 0.1 to steps of 1 changes 2 of its 3 prices.
+      Note: fine.txt, Makola: 43.5 to 43, 43.8 to 43
+
+      """
+    arguments = "w1.txt fine.txt yeji.txt -m Makola --precision 1"
+    stderr = run_command("compare {arguments}").stderr
+    expect stderr.contains("stemplot: yeji.txt has no Makola. Left out: Yeji\n")
+    expect run_command("trend {arguments}") == CommandResult { stdout, stderr }
+  })
+}
+
+test "trend refuses whatever compare does" with scenarios {
+  arguments =
+    each("w1.txt bad", "w1.txt ./w1.txt", "w1.txt kg", "w1.txt tenths", "w1.txt -m Bole", "-")
+  with_dated_plots(() => {
+    scenarios.write_file("kg", "Date: 2026-12-15\nKey: 4 | 5 = 45 cedis per kg\n4 | 1")
+    scenarios.write_file("tenths", "Date: 2026-12-15\nKey: 4 | 5 = 4.5 cedis per bucket\n4 | 1")
+    input = "Date: 2026-12-15\nKey: 4 | 5 = 45\n4 |"
+    followed = run_command("trend {arguments}", input: input)
+    expect followed.exit_code == 1 and followed == run_command("compare {arguments}", input: input)
+  })
+}
+
+test "trend never guesses at a week" with scenarios {
+  with_dated_plots(() => {
+    scenarios.write_file("both.txt", two_weeks)
+    expect run_command("trend both.txt w5.txt") == refused("both.txt covers more than one week")
+    expect run_command("trend w1.txt old.txt") == refused("old.txt has prices with no date")
+    write_dated("old.txt", "2026-12-17, unknown", "Makola", "4 | 4 9")
+    expect run_command("trend w1.txt old.txt") == refused("old.txt has prices with no date")
   })
 }
