@@ -998,3 +998,197 @@ test "trend never guesses at a week" with scenarios {
     expect run_command("trend w1.txt old.txt") == refused("old.txt has prices with no date")
   })
 }
+
+// Days are counted from Monday 2026-12-21, so that four weeks cross a year's end.
+type DayCount = Int where 0 <= it <= 27
+
+fn date_after(count: Int) -> Text {
+  if count <= 10 { "2026-12-{21 + count}" } else { "2027-01-{(count - 10).zero_pad(2)}" }
+}
+
+// A plot with its line of dates, where none stands for `unknown`. With no dates it has no line.
+type Trip { visit: Visit, days: List<DayCount?> } where days.size <= 3
+type Trips = List<Trip> where 1 <= it.size <= 4
+
+fn Trip.known(self) -> List<DayCount> { @days.filter_map(day => day) }
+
+fn Trip.is_vague(self) -> Bool { @days.is_empty() or @days.has(none) }
+
+// The chosen towns that it has quotes from.
+fn Trip.towns(self, choice: Choice) -> List<Town> {
+  @visit.sides().filter(side => choice.has(side.0) and side.1.size > 0).map(side => side.0)
+}
+
+// Writes the plots as visit0, visit1 and so on, and returns the arguments that choose from them.
+fn set_up_trips(trips: [Trip], choice: Choice) -> Text {
+  arguments = choice.set_up(trips.map(trip => trip.visit))
+  for at, trip in trips {
+    words = trip.days.map(day => day.map(count => date_after(count)) else "unknown")
+    line = if words.is_empty() { "" } else { "Date: {words.join(",")}" }
+    scenarios.write_file("visit{at}", trip.visit.written() + line)
+  }
+
+  arguments
+}
+
+// Returns every refusal that would name a true clash, in lower case.
+fn clashes(trips: [Trip], choice: Choice) -> List<Text> {
+  var lines = List<Text>()
+  for later in 0..trips.size {
+    for earlier in 0..later {
+      (a, b) = (trips[earlier], trips[later])
+      for town in a.towns(choice).filter(town => b.towns(choice).has(town)) {
+        for day in a.known().filter(day => b.known().has(day)) {
+          lines.push(doubled("visit{earlier} and visit{later}", town.name, date_after(day)).stderr)
+        }
+      }
+    }
+  }
+
+  lines
+}
+
+fn last_line(text: Str) -> Text { "{text.lines().last() else ""}\n".lower_ascii() }
+
+// Returns why trend can't put one of the plots in a week.
+fn week_refusal(trips: [Trip], choice: Choice) -> Text? {
+  for at, trip in trips {
+    if trip.towns(choice).size > 0 and trip.is_vague() {
+      return "stemplot: visit{at} has prices with no date\n"
+    }
+  }
+
+  for at, trip in trips {
+    if trip.towns(choice).size > 0 and trip.known().any(day => day / 7 != trip.known()[0] / 7) {
+      return "stemplot: visit{at} covers more than one week\n"
+    }
+  }
+
+  none
+}
+
+fn halved(twice: Int) -> Text {
+  "{twice / 2}" + if twice % 2 == 1 { ".5" } else { "" }
+}
+
+fn sign_of(change: Int) -> Str { ["-", "", "+"][change.sign() + 1] }
+
+fn percent_between(from: Int, to: Int) -> Text {
+  if from == 0 { return "n/a" }
+  tenths = (2000 * (to - from).abs() + from) / (2 * from)
+  "{sign_of(to - from)}{tenths / 10}.{tenths % 10}%"
+}
+
+// Returns trend's report as far as its notes, in lower case and with single spaces.
+fn trend_by_hand(trips: [Trip], choice: Choice, step: Int) -> List<Text> {
+  var towns = choice.towns.map(own => own.0)
+  if towns.is_empty() {
+    towns = trips.flat_map(trip => trip.visit.sides().map(side => side.0))
+  }
+
+  var rows = List<Text>(), sentences = List<Text>(), empty = List<Text>()
+  for town in Set.of(towns) {
+    var history = List<(Int, Int)>()  // each week's number, and twice its median
+    for number in 0..4 {
+      in_week = trips.filter(trip => trip.known().any(day => day / 7 == number))
+      prices = cedis_at(town, in_week.map(trip => trip.visit), step)
+      if prices.is_empty() { continue }
+      twice = prices[(prices.size - 1) / 2] + prices[prices.size / 2]
+      var row = "{town.name} {date_after(7 * number)} {prices.size} {halved(twice)}"
+      if history.last() is some((before, from)) {
+        row += " {sign_of(twice - from)}{halved((twice - from).abs())}"
+        row += " {percent_between(from, twice)}"
+        if number - before > 1 { row += " over {number - before} weeks" }
+      }
+
+      rows.push(row)
+      history.push((number, twice))
+    }
+
+    match history {
+      [] => empty.push("{town.name} has no quotes.")
+      [(_, only)] => sentences.push("at {town.name} the median was {halved(only)}.")
+      else => {
+        (from, to) = (history[0].1, history[history.size - 1].1)
+        change = "from {halved(from)} to {halved(to)} ({percent_between(from, to)})"
+        sentences.push("at {town.name} the median went {change}.")
+      }
+    }
+  }
+
+  ["market week quotes median change percent"] + rows + [""] + sentences + empty
+}
+
+fn check_trend(trips: [Trip], choice: Choice) {
+  if not choice.is_in(trips.map(trip => trip.visit)) { return }
+  if trips.all(trip => trip.towns(choice).is_empty()) { return }
+  step = if trips.any(trip => trip.visit.week.in_tens) { 10 } else { 1 }
+  var refusals = clashes(trips, choice)
+  if refusals.is_empty() and week_refusal(trips, choice) is some(line) { refusals.push(line) }
+
+  with_tool(() => {
+    arguments = "{set_up_trips(trips, choice)} --precision {step}"
+    followed = run_command("trend {arguments}")
+    if not refusals.is_empty() {
+      expect followed.exit_code == 1 and followed.stdout == ""
+      expect refusals.has(last_line(followed.stderr))
+      return
+    }
+
+    compared = run_command("compare {arguments}")
+    expect followed.exit_code == 0 and followed.stderr == compared.stderr
+    expect notes_in(followed.stdout) == notes_in(compared.stdout)
+    expect not followed.stdout.contains(" \n")
+    lines = followed.stdout.cut_text("\nNote: ").0.lines()
+    expect lines.map(line => line.words().list().join(" ").lower_ascii())
+      == trend_by_hand(trips, choice, step)
+  })
+}
+
+test "trend agrees with a simple model, whatever the plots' dates" (trips: Trips, choice: Choice)
+    with scenarios {
+  check_trend(trips, choice)
+}
+
+type Diary = List<(Visit, DayCount)> where 1 <= it.size <= 6
+
+// Most of the plots above are refused, and these seldom are.
+test "trend agrees with a simple model on plots of one day each" (diary: Diary, choice: Choice)
+    with scenarios {
+  check_trend(diary.map(((visit, day)) => Trip { visit, days: [some(day)] }), choice)
+}
+
+test "a known day never counts twice, however often its quotes are redrawn" (
+  trips: Trips,
+  choice: Choice,
+) with scenarios {
+  visits = trips.map(trip => trip.visit)
+  givers = trips.filter(trip => not trip.towns(choice).is_empty())
+  towns = Town.all.filter(town => choice.has(town) and visits.any(visit => visit.has(town)))
+  if not choice.is_in(visits) or givers.is_empty() or towns.size > 2 { return }
+
+  var words =
+    Set.of(givers.flat_map(trip => trip.known())).keys().sorted().map(day => date_after(day))
+  if not words.is_empty() and givers.any(trip => trip.is_vague()) { words.push("unknown") }
+  with_tool(() => {
+    once = run_command("redraw {set_up_trips(trips, choice)} --precision 10")
+    if not clashes(trips, choice).is_empty() {
+      expect once.exit_code == 1 and clashes(trips, choice).has(last_line(once.stderr))
+      return
+    }
+
+    twice = run_command("redraw -", input: once.stdout).stdout
+    expect twice.starts_with(
+      if words.is_empty() { "Key: " } else { "Date: {words.join(", ")}\nKey: " }
+    )
+    for at, trip in trips {
+      if trip.towns(choice).is_empty() or trip.known().is_empty() { continue }
+      for command in ["compare", "redraw", "trend"] {
+        again = run_command("{command} - visit{at} --precision 10", input: twice)
+        expect again.exit_code == 1 and again.stdout == ""
+        expect last_line(again.stderr)
+          .starts_with("stemplot: standard input and visit{at} both have ")
+      }
+    }
+  })
+}
