@@ -1,6 +1,6 @@
 // Pools several plots' prices, market by market.
 import ./clash
-import ./dates { Dates }
+import ./dates { Dates, Day }
 import ./doubts
 import ./loss
 import ./price { Precision, Price }
@@ -28,6 +28,19 @@ spec fn is_pool_of(pooled: [Market], markets: [Market], precision: Precision) ->
         survey.quoted_at(markets, market.name).map(quote => precision.cut(quote)),
       )
     }
+}
+
+// Whether these are the dates of the plots that have quotes, and no others.
+spec fn are_dates_of(pooled: Dates, sources: [Source]) -> Bool {
+  (every day: Day {
+    pooled.known.has(day) == any source in sources {
+      source.quotes.has_prices() and source.quotes.dates.known.has(day)
+    }
+  })
+    and pooled.has_unknown
+      == (pooled.known.size == 0 or any source in sources {
+        source.quotes.has_prices() and source.quotes.dates.has_unknown
+      })
 }
 
 pub spec fn markets_of(sources: [Source]) -> [Market] {
@@ -154,12 +167,25 @@ pub fn combine(sources: [Source], asked: Precision?) -> Combined {
     }
   }
 
-  // Plots in one unit are always combined if they share a precision, or can be cut to the one
-  // that's asked for.
-  claim succeeds == every source in sources {
-    unit.is_same(source.quotes.unit, sources[0].quotes.unit) and match asked {
-      some(wanted) => source.quotes.precision.step <= wanted.step
-      none => source.quotes.precision == sources[0].quotes.precision
+  // Plots that clash are never combined. Others in one unit always are, if they share a precision,
+  // or can be cut to the one that's asked for.
+  claim succeeds
+    == (not clash.is_among(sources) and every source in sources {
+      unit.is_same(source.quotes.unit, sources[0].quotes.unit) and match asked {
+        some(wanted) => source.quotes.precision.step <= wanted.step
+        none => source.quotes.precision == sources[0].quotes.precision
+      }
+    })
+
+  claim if succeeds { are_dates_of(result.quotes.dates, sources) }
+
+  // Pooling never hides a day's quotes: what would clash with one of the plots clashes with the
+  // pool.
+  claim if succeeds {
+    every source in sources {
+      every other: Survey {
+        if clash.is_between(source.quotes, other) { clash.is_between(result.quotes, other) }
+      }
     }
   }
 
@@ -212,11 +238,21 @@ pub fn combine(sources: [Source], asked: Precision?) -> Combined {
     doubts.more_notes_keep_doubts(list_notes(sources), quotes.notes, source)
   }
 
+  prove every source in sources {
+    every other: Survey {
+      if clash.is_between(source.quotes, other) { clash.is_between(quotes, other) }
+    }
+  } by {
+    pooling_keeps_clashes(quotes, sources, source)
+  }
+
   Combined { quotes, losses }
 }
 
 // A plot that gives no quote gives no date.
 fn pool_dates(sources: [Source]) -> Dates {
+  claim are_dates_of(result, sources)
+
   dates.union(sources.filter_map(source => {
     if source.quotes.has_prices() { some(source.quotes.dates) } else { none }
   }))

@@ -82,6 +82,13 @@ claim before writer.draw(quotes, _) {
 
 claim before compare.report(quotes) { last gather returned gathered and quotes == gathered.quotes }
 
+claim before trend.report(markets, quotes) {
+  last gather returned gathered
+    and quotes == gathered.quotes
+    and last weeks.follow(gathered.chosen, gathered.quotes) returned followed
+    and markets == followed
+}
+
 fn tell(message: Str) { io.print_error(printf.replace_control_chars(message)) }
 
 fn stop(reason: Stop, message: Str) -> Stop {

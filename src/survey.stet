@@ -48,6 +48,10 @@ pub spec fn Survey.is_exact(self) -> Bool {
   }
 }
 
+pub spec fn Survey.has_quotes_from(self, name: Str) -> Bool {
+  any market in @markets { market.prices.size > 0 and market.is_named(name) }
+}
+
 // The number of quotes.
 pub fn Survey.size(self) -> Int { @markets.sum(market => market.prices.size) }
 

@@ -54,11 +54,23 @@ fn sign(from: Median, to: Median) -> Text {
 
 // It takes the sign of the change, even if it rounds to nothing.
 fn percent(from: Median, to: Median) -> Text {
+  proved require from >= 0
+
   tenths = tenths_of_percent(from, to) else return "n/a"
   "{sign(from, to)}{tenths / 10}.{tenths % 10}%"
 }
 
 // Returns the size of the change as a share of `from`. From a tiny median, it can outgrow an Int.
 fn tenths_of_percent(from: Median, to: Median) -> i128? {
+  proved require from >= 0
+  claim (result is none) == (from == 0)
+
+  // It's the nearest tenth of a percent, and a half goes away from zero.
+  claim if result is some(tenths) {
+    (2 * tenths - 1) * from.units
+      <= 2000 * (to.units - from.units).abs()
+      < (2 * tenths + 1) * from.units
+  }
+
   (1000 * (i128(to.units) - from.units).abs()).div_round(from.units, :half_up)
 }

@@ -61,3 +61,31 @@ proof fn nothing_is_cut(pooled: [Market], sources: [Source], precision: Precisio
     )
   }
 }
+
+proof fn pooling_keeps_quotes(pooled: Survey, markets: [Market], own: Market) {
+  require is_pool_of(pooled.markets, markets, pooled.precision)
+  require markets.has(own), own.prices.size > 0
+  claim pooled.has_quotes_from(own.name)
+
+  prove every market in pooled.markets {
+    if market.is_named(own.name) { survey.quoted_at(markets, market.name).has(own.prices[0]) }
+  }
+}
+
+proof fn pooling_keeps_clashes(pooled: Survey, sources: [Source], source: Source) {
+  require is_pool_of(pooled.markets, markets_of(sources), pooled.precision)
+  require are_dates_of(pooled.dates, sources), sources.has(source)
+  claim every other: Survey {
+    if clash.is_between(source.quotes, other) { clash.is_between(pooled, other) }
+  }
+
+  prove every own in source.quotes.markets {
+    if own.prices.size > 0 { pooled.has_quotes_from(own.name) }
+  } by {
+    pooling_keeps_quotes(pooled, markets_of(sources), own)
+  }
+
+  prove if source.quotes.has_prices() {
+    every day in source.quotes.dates.known { pooled.dates.known.has(day) }
+  }
+}
