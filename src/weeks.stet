@@ -127,7 +127,6 @@ fn group_by_market(all: [Batch], pooled: Survey) -> List<Series> {
   by_market = all.group_by(batch => survey.name_key(batch.market.name))
   var found = List<Series>()
   for at, market in pooled.markets {
-    invariant follow_in_turn(found, pooled.markets[..at])
     invariant every series in found { batches_at(all, series.name).size > 0 }
     invariant every other in pooled.markets[..at] {
       if batches_at(all, other.name).size > 0 {

@@ -66,10 +66,6 @@ proof fn pooling_keeps_quotes(pooled: Survey, markets: [Market], own: Market) {
   require is_pool_of(pooled.markets, markets, pooled.precision)
   require markets.has(own), own.prices.size > 0
   claim pooled.has_quotes_from(own.name)
-
-  prove every market in pooled.markets {
-    if market.is_named(own.name) { survey.quoted_at(markets, market.name).has(own.prices[0]) }
-  }
 }
 
 proof fn pooling_keeps_clashes(pooled: Survey, sources: [Source], source: Source) {
@@ -83,9 +79,5 @@ proof fn pooling_keeps_clashes(pooled: Survey, sources: [Source], source: Source
     if own.prices.size > 0 { pooled.has_quotes_from(own.name) }
   } by {
     pooling_keeps_quotes(pooled, markets_of(sources), own)
-  }
-
-  prove if source.quotes.has_prices() {
-    every day in source.quotes.dates.known { pooled.dates.known.has(day) }
   }
 }

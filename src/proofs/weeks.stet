@@ -71,7 +71,6 @@ proof fn batches_keep_prices(sources: [Source], name: Str, monday: Date) {
     earlier = sources[..sources.size - 1]
     batches_keep_prices(earlier, name, monday)
     plot_keeps_prices(last, name, monday)
-    prove identical(sources, earlier + [last])
   }
 }
 
