@@ -1,6 +1,6 @@
 # stemplot
 
-Reads and writes stem-and-leaf plots of market prices, including back-to-back plots and split rows. It recovers every quote, catches digits on the wrong row, compares markets by their medians, and redraws several weeks as one plot.
+Reads and writes stem-and-leaf plots of market prices, including back-to-back plots and split rows. It recovers every quote, catches digits on the wrong row, compares markets by their medians, follows those from week to week, and redraws several weeks as one plot.
 
 Build it with `stet build`, and copy tmp/main to a folder on your PATH as `stemplot`.
 
@@ -9,8 +9,9 @@ Build it with `stet build`, and copy tmp/main to a folder on your PATH as `stemp
 | `stemplot check PLOT...` | looks for misplaced digits and other mistakes |
 | `stemplot prices PLOT` | lists every quote, as CSV |
 | `stemplot compare PLOT...` | pools the plots, and compares the markets' medians |
+| `stemplot trend PLOT...` | follows each market's median from week to week |
 | `stemplot redraw PLOT...` | pools the plots, and draws them with a suitable number of rows |
-| `stemplot draw LIST` | draws a plot from lines of `market,price`, or just `price` |
+| `stemplot draw LIST` | draws a plot from lines of `market,price`, or just `price`. `--date 2026-12-08` dates it |
 
 If a market's name ends in a digit, begin a list with the heading `market,price`, since `Stall 1,250` has two readings.
 
@@ -58,25 +59,50 @@ With `--precision 1` the plot is drawn, and that list goes beneath it as notes.
 
     stemplot: w2.txt has no Makola. Left out: Makolla, Kejetia
 
+## Dates and trends
+    $ stemplot trend dec08.txt dec17.txt jan05.txt
+    Market   Week        Quotes  Median  Change  Percent
+    Makola   2026-12-07       5      48
+    Makola   2026-12-14       4      54      +6   +12.5%
+    Makola   2027-01-04       2    51.5    -2.5    -4.6%  over 3 weeks
+    Kejetia  2026-12-07       4      42
+
+    At Makola the median went from 48 to 51.5 cedis per bucket (+7.3%).
+    At Kejetia the median was 42 cedis per bucket.
+
+A week runs from Monday to Sunday, and is named by its Monday. A market has a row for each week in which it has quotes, which pools that week's plots. Markets come in the order of `--market`, or else as the files first name them.
+
+Change is the exact difference from the market's previous row. Percent is that as a share of the earlier median, to one decimal, with halves going away from zero, or `n/a` if that median is 0. Options, units and notes work as in `compare`.
+
+`trend` never guesses at a week. It refuses a plot that has chosen quotes, if a date of it is unknown, or its dates lie in several weeks.
+
+`redraw` keeps the dates of each plot that gives it a quote: each once, earliest first, and `unknown` last. If none is known, there's no line. So a day isn't counted twice: `compare`, `redraw` and `trend` refuse two plots that share a known date, if both have quotes from the same chosen market.
+
+    $ stemplot redraw dec08.txt dec17.txt | stemplot compare - dec08.txt
+    stemplot: standard input and dec08.txt both have Makola on 2026-12-08, which would double its quotes
+
 ## Writing a plot
 A plot is a text file like the one drawn above. Its columns needn't line up, and a line that starts with `#` is a comment.
 
 - **The key** is required: `Key: 4 | 5 = 4.5 cedis`, or `Key: 2 | 4 | 5 means GH₵42 and GH₵45 per kg`. The words around the price are its unit. `Title:` and `Note:` lines are optional, and so is the heading that names the markets.
+- **Dates** are optional, and go on one line: `Date: 2026-12-08`, or several with commas between them. `unknown` may stand for a date, and no line means `unknown`.
 - **Rows** are `stem | leaves` or `leaves | stem | leaves`, lowest stem first. Each digit is one quote, with or without spaces, so `431 | 5 |` is 51, 53 and 54.
 - **Split rows** in halves are marked `4L 4H`, `4* 4.`, `4 4*` or `4- 4+`, and in fifths `4* 4t 4f 4s 4.`. Or just repeat each stem two or five times, and keep the empty rows.
 - **Extremes** are written in full, on rows with `LO` or `HI` for a stem. A plot of one market can also say `HI: 95, 120`.
 
 A digit that its split row can't hold is an error, and so is a row out of order, or an extreme that lies among its market's other prices. A digit out of order in its row is a warning. If you write digits as they're quoted, add the line `Order: unsorted`. A stray digit that happens to fit where it landed can't be caught.
 
-A redrawn plot is sorted, so `redraw` and `compare` turn each warning about a market that they show into a note. Later redraws keep it like any other note, and `check` passes it.
+A redrawn plot is sorted, so `redraw`, `compare` and `trend` turn each warning about a market that they show into a note. Later redraws keep it like any other note, and `check` passes it.
 
     Note: okra.txt:3, Makola: 42 is written after 47, so one of them may belong on another row.
 
 ## Limits
 - Finer prices are cut, never rounded.
 - Plots of different precision are refused until `--precision` is given.
-- A copy of a week, or a redrawn plot given with one of its own weeks, counts twice.
+- Quotes with no known date can still count twice, as in a copy of their plot, or a redrawn plot that's given with it.
+- All of a plot's dates count for all of its markets. If Makola's Tuesday and Kejetia's Thursday are redrawn as one plot, that's refused beside Makola's Thursday.
 - A list carries no precision, so a plot in steps of 10 needs `--precision 10` to come back from `prices` and `draw` as it was.
+- A list carries no dates, so give them to `draw` again with `--date`.
 - A list carries no notes either, so a doubt doesn't come back from `prices` and `draw`.
 
 ## What's proved, and what's tested
@@ -85,7 +111,7 @@ Each part says what's proved for every input, and then where that proof stops. T
 **Reading a plot**
 - Proved: each digit on one side of a row becomes one leaf, read outward on the left. Each market gets one price for each leaf and each extreme on its own side, and no others. A leaf's price is its stem and digit at the key's precision, which is chosen to make the key's example true.
 - Proved: a plot yields no prices just when an error was found in it. When several plots are loaded, none is skipped.
-- Only tested: taking a file apart into its key, heading, rows, cells and extremes, and taking the key apart. That a correct plot is accepted is tested on generated plots in every notation.
+- Only tested: taking a file apart into its key, dates, heading, rows, cells and extremes, and taking the key and the dates apart. That a correct plot is accepted is tested on generated plots in every notation.
 
 **Misplaced digits**
 - Proved: rows are split as their marks say, or are counted off in turn if they have none, or else the plot is refused. If they can be read in several ways, the one that misplaces the fewest digits is used. Every row is then checked, with one error for each digit that it can't hold, and one if it's out of order.
@@ -95,20 +121,27 @@ Each part says what's proved for every input, and then where that proof stops. T
 
 **Combining plots**
 - Proved: choosing markets and pooling weeks gives each chosen market all of its own quotes, as many times as they were quoted, and no others. No price changes unless `--precision` is given, and then it only loses its finer digits.
-- Proved: plots are combined just when their units match, and they either share a precision or none is coarser than the one that was asked for.
+- Proved: plots are combined just when no two of them clash, their units match, and they either share a precision or none is coarser than the one that was asked for.
+- Proved: two plots clash just when they share a known date, and both have quotes from the same chosen market. A pool has the known dates of each plot that gives it a quote, and no others, each once and earliest first. It has `unknown` if one of those plots does. Any plot that would clash with one of them clashes with the pool.
 - Proved: each plot that's cut gets a note, and the quotes that change are counted for it. Every price that changes has an entry in the list of lost detail. The plots' earlier notes are kept.
 - Proved: each doubt about a chosen market gets a note, after its plot's own notes and before those of lost detail.
 - Proved: a plot has a line on what's left out just when it lacks a chosen market and has one that isn't chosen. No plots are combined without those lines being passed on for printing.
 - Proved: the prices, unit and notes that are drawn or compared are the ones that combining gave.
-- Only tested: whether two names, or two units, are the same; that a note of lost detail shows its count, and says when that's only of the chosen prices; that each entry shows the right file, market, prices and number of quotes; that no unchanged price is listed; showing that list with a refusal; what a doubt's note shows, and the order of one plot's doubts; the names in the line on what's left out; and noticing a file that's given twice.
+- Only tested: whether two names, or two units, are the same; that a note of lost detail shows its count, and says when that's only of the chosen prices; that each entry shows the right file, market, prices and number of quotes; that no unchanged price is listed; showing that list with a refusal; what a doubt's note shows, and the order of one plot's doubts; the names in the line on what's left out; which clash is named, and its words; and noticing a file that's given twice.
 
 **Drawing**
 - Proved: the layout puts each quote in exactly one place on its own market's side, either on a row that can hold it or among the extremes, and adds none. Its rows go upward.
-- Checked on every run, and not proved: before the text is printed, it's read back. It has to give the same markets, prices, precision, unit, title and notes, with no error or warning.
+- Checked on every run, and not proved: before the text is printed, it's read back. It has to give the same markets, prices, precision, unit, title, dates and notes, with no error or warning.
 - Only tested: that a person would read the text as the program does, by a test that has its own reader; and choosing the number of rows, the extremes and the gaps.
 
 **Medians**
 - Proved: a market's median is its middle price, or exactly halfway between the middle two. At least half of its quotes are at or below it, and at least half at or above it.
 - Only tested: ranking the markets, the differences between them, and printing the report.
 
-Reading and writing CSV, writing a price as text, the exit codes, and how each command passes its files and options to these parts are only tested. `redraw` and `compare` are also tested from end to end against a simple model, and the built program is run on 200,000 quotes and on 10,400 plots.
+**Trends**
+- Proved: each chosen quote is in exactly one of the weeks that are passed to the report: its own market's, from the Monday to the Sunday that all of its plot's dates lie in. A week has no other prices, and isn't empty, and a market's weeks go earliest first.
+- Proved: plots that can be combined are refused just when one has chosen quotes, and has an unknown date or covers several weeks.
+- Proved: the size of a percent is rounded to the nearest tenth, with halves going up, and there's none just when the earlier median is 0.
+- Only tested: which refusal is given; the order of the markets; and printing the report, which includes taking each week's median in the proved way, choosing which two to compare, the changes, the signs and the number of weeks between rows.
+
+Reading and writing CSV, writing a price or a date as text, the exit codes, and how each command passes its files and options to these parts are only tested. `redraw`, `compare` and `trend` are also tested from end to end against a simple model, and the built program is run on 200,000 quotes and on 10,400 plots.

@@ -56,7 +56,7 @@ pub fn follow(sources: [Source], pooled: Survey) -> List<Series> {
     source.quotes.has_prices() and source.quotes.dates.week() is none
   }
 
-  // Each of the pool's markets has a series just if it has quotes, and none has two.
+  // Each of the pool's markets has a series just if it has quotes.
   claim if succeeds {
     every market in pooled.markets {
       (any series in result { series.name == market.name })
@@ -64,6 +64,7 @@ pub fn follow(sources: [Source], pooled: Survey) -> List<Series> {
     }
   }
 
+  // The series keep the pool's order, so none of its markets has two.
   claim if succeeds { follow_in_turn(result, pooled.markets) }
 
   // No quote counts in another market's row, or another week's, and no week has two rows.
@@ -172,6 +173,7 @@ fn batches(sources: [Source]) -> List<Batch> {
   sources.flat_map(source => batches_in(source))
 }
 
+// A plot that isn't in one week has none. `batches` has refused it by now, if it has quotes.
 fn batches_in(source: Source) -> List<Batch> {
   claim identical(result, batches_of(source))
 
