@@ -139,9 +139,9 @@ Each part says what's proved for every input, and then where that proof stops. T
 - Only tested: ranking the markets, the differences between them, and printing the report.
 
 **Trends**
-- Proved: each chosen quote is in exactly one of the weeks that are passed to the report: its own market's, from the Monday to the Sunday that all of its plot's dates lie in. A week has no other prices, and isn't empty, and a market's weeks go earliest first.
-- Proved: plots that can be combined are refused just when one has chosen quotes, and has an unknown date or covers several weeks.
+- Proved: each chosen quote is in exactly one of the weeks that are passed to the report: its own market's, from the Monday to the Sunday that all of its plot's dates lie in. A week has no other prices, and a market's weeks go earliest first.
+- Proved: sorting into weeks is refused just when a plot has chosen quotes, and has an unknown date or covers several weeks.
 - Proved: the size of a percent is rounded to the nearest tenth, with halves going up, and there's none just when the earlier median is 0.
-- Only tested: which refusal is given; the order of the markets; and printing the report, which includes taking each week's median in the proved way, choosing which two to compare, the changes, the signs and the number of weeks between rows.
+- Only tested: which refusal is given; that no week is empty; the order of the markets; and printing the report, which includes taking each week's median in the proved way, choosing which two to compare, the changes, the signs and the number of weeks between rows.
 
 Reading and writing CSV, writing a price or a date as text, the exit codes, and how each command passes its files and options to these parts are only tested. `redraw`, `compare` and `trend` are also tested from end to end against a simple model, and the built program is run on 200,000 quotes and on 10,400 plots.
