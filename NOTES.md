@@ -1,7 +1,7 @@
 # Notes
 
 ## Open questions
-None.
+- Should the file from `trend --csv` show doubts about misplaced digits? Its ticket allows nothing beneath the rows, and only names "over N weeks" for `remarks`. But the file is sent as it is, and rule 7 says that a result has to own up to a doubt. So for now a doubt's note goes under `remarks`, on the row that it affects.
 
 ## Rules that must always hold
 1. Each digit beside a stem is one quote, worth what the key says. Digits on the left are read outward from the center.
@@ -15,6 +15,8 @@ None.
 9. In `trend`, each chosen quote counts in exactly one row: that of its own market, and the week when it was quoted.
 10. A market's quotes from a known day are never counted from two plots, however often they've been redrawn.
 11. Dates change nothing in what `check`, `prices`, `compare`, `redraw` and `draw` say of plots that have none.
+12. `trend --csv` has the same rows as the table, with the same figures.
+13. Every line of `trend --csv` has as many cells as the heading, whatever the names and units are.
 
 ## Other rules
 - A price isn't negative, and has up to 11 digits and 6 decimals, so that all arithmetic is exact. A comma in a number is refused, since 1,250 has two readings.
@@ -44,3 +46,5 @@ None.
 - Of several clashes, the one that's named is in the first file that clashes with an earlier one. It's that file's leftmost such market and earliest such day, with the market spelled as the earlier file has it.
 - A clash is refused before a difference in units or precision, and those before a plot that `trend` can't put in a week. Then the first plot with an unknown date is named, even if one that covers several weeks comes before it.
 - In `trend`, a change that rounds to no percent keeps its sign, as in `-0.0%`. From a median of 0 the percent is `n/a` even if nothing changed, and so it is in the market's sentence.
+- In `trend --csv`, such a fall is `-0.0`, and such a rise is `0.0`. Each cell of text is quoted by itself, so a figure never is, though `prices` may quote a whole line.
+- A row's `remarks` have "over N weeks" first, then a semicolon if doubts follow. Those come plot by plot, with a space between them. A plot's note only counts for a row if the plot has quotes in that row.
