@@ -1,9 +1,20 @@
 // Follows each market's median from week to week.
-import time
+import time { Date }
 import unicode
 import ./compare { Median }
 import ./survey { Survey }
 import ./weeks { Series, Week }
+
+// One market's week, with its figures as the table shows them. A market's first has no change.
+pub data Row {
+  market: Text,
+  monday: Date,
+  count: Int,
+  median: Text,
+  change: Text = "",
+  percent: Text = "",
+  span: Text = "",  // "over 3 weeks", if the market's previous row isn't from the week before
+}
 
 // `quotes` is the pool of all the weeks, which has the unit, the precision and the notes.
 pub fn report(markets: [Series], quotes: Survey) -> Text {
@@ -11,30 +22,46 @@ pub fn report(markets: [Series], quotes: Survey) -> Text {
   "{tabulate(markets, quotes)}\n{sentences.join("")}{compare.ending(quotes)}"
 }
 
-fn tabulate(markets: [Series], quotes: Survey) -> Text {
-  var rows: List<List<Text>> = [["Market", "Week", "Quotes", "Median", "Change", "Percent"]]
-  for series in markets {
-    for at, week in series.weeks {
-      var row: List<Text> = [
-        series.name,
-        "{week.monday}",
-        "{week.prices.size}",
-        show(median_of(week), quotes),
-      ]
-      if at > 0 { row += change_cells(series.weeks[at - 1], week, quotes) }
-      rows.push(row)
-    }
-  }
-
-  unicode.format_table(rows, [:left, :left, :right, :right, :right, :right, :left])
+pub fn rows(markets: [Series], quotes: Survey) -> List<Row> {
+  markets.flat_map(series => List.filled_by(series.weeks.size, at => row_of(series, at, quotes)))
 }
 
-fn change_cells(earlier: Week, later: Week, quotes: Survey) -> List<Text> {
-  (from, to) = (median_of(earlier), median_of(later))
-  var cells: List<Text> = [sign(from, to) + show((to - from).abs(), quotes), percent(from, to)]
-  weeks_apart = time.days_between(earlier.monday, later.monday) / 7
-  if weeks_apart > 1 { cells.push("over {weeks_apart} weeks") }
-  cells
+fn row_of(series: Series, at: Int, quotes: Survey) -> Row {
+  week = series.weeks[at]
+  to = median_of(week)
+  var row = Row {
+    market: series.name,
+    monday: week.monday,
+    count: week.prices.size,
+    median: show(to, quotes),
+  }
+
+  if at == 0 { return row }
+
+  earlier = series.weeks[at - 1]
+  from = median_of(earlier)
+  row.change = sign(from, to) + show((to - from).abs(), quotes)
+  row.percent = percent(from, to)
+  weeks_apart = time.days_between(earlier.monday, week.monday) / 7
+  if weeks_apart > 1 { row.span = "over {weeks_apart} weeks" }
+  row
+}
+
+fn tabulate(markets: [Series], quotes: Survey) -> Text {
+  var lines: List<List<Text>> = [["Market", "Week", "Quotes", "Median", "Change", "Percent"]]
+  for row in rows(markets, quotes) {
+    lines.push([
+      row.market,
+      "{row.monday}",
+      "{row.count}",
+      row.median,
+      row.change,
+      row.percent,
+      row.span,
+    ])
+  }
+
+  unicode.format_table(lines, [:left, :left, :right, :right, :right, :right, :left])
 }
 
 fn sentence(series: Series, quotes: Survey) -> Text {
