@@ -5,6 +5,9 @@ import ./compare { Median }
 import ./survey { Survey }
 import ./weeks { Series, Week }
 
+// Stands for the percent of a change from 0.
+pub const no_percent = "n/a"
+
 // One market's week, with its figures as the table shows them. A market's first has no change.
 pub data Row {
   market: Text,
@@ -83,7 +86,7 @@ fn sign(from: Median, to: Median) -> Text {
 fn percent(from: Median, to: Median) -> Text {
   proved require from >= 0
 
-  tenths = tenths_of_percent(from, to) else return "n/a"
+  tenths = tenths_of_percent(from, to) else return no_percent
   "{sign(from, to)}{tenths / 10}.{tenths % 10}%"
 }
 
