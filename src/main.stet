@@ -14,6 +14,7 @@ import ./reader
 import ./split { Split }
 import ./survey { Source, Survey }
 import ./trend
+import ./trend_csv
 import ./weeks
 import ./writer
 
@@ -25,13 +26,17 @@ type Command =
   | prices(plot: cli.FileOrDash)                  // list every price in a plot, as CSV
   | check(plots: Files)                           // look for misplaced digits and other mistakes
   | compare(plots: Files, Comparing)              // compare the markets by their medians
-  | trend(plots: Files, Comparing)                // follow each market's median from week to week
+  | trend(plots: Files, Comparing, Reporting)     // follow each market's median from week to week
   | redraw(plots: Files, Drawing)                 // combine plots, and draw them as one
   | draw(list: cli.FileOrDash, Drawing, Listing)  // draw a plot from a CSV list of prices
 
 data Comparing {
   markets: List<Text>,    // use only these markets
   precision: Precision?,  // cut prices to this step, such as 1 or 0.1, and list what's lost
+}
+
+data Reporting {
+  csv: Bool,  // give just the table's rows, as CSV for a spreadsheet
 }
 
 data Drawing {
@@ -51,6 +56,8 @@ Command is cli.Cli
 Comparing is cli.Cli {
   markets as "-m --market NAME", precision as "--precision STEP"
 }
+
+Reporting is cli.Cli
 
 Drawing is cli.Cli {
   markets as "-m --market NAME", precision as "--precision STEP", split as "--split"
@@ -215,10 +222,14 @@ fn gather(sources: [Source], names: [Text], precision: Precision?) -> Gathered {
   Gathered { chosen, quotes: combined.quotes }
 }
 
-fn follow_weeks(sources: [Source], options: Comparing) {
+fn follow_weeks(sources: [Source], options: Comparing, reporting: Reporting) {
   gathered = gather(sources, options.markets, options.precision)
   markets = weeks.follow(gathered.chosen, gathered.quotes) catch refusal { fail refuse(refusal) }
-  print(trend.report(markets, gathered.quotes))
+  if reporting.csv {
+    print(trend_csv.write(markets, gathered.quotes, gathered.chosen))
+  } else {
+    print(trend.report(markets, gathered.quotes))
+  }
 }
 
 fn draw_plot(sources: [Source], options: Drawing) {
@@ -262,7 +273,7 @@ fn run(command: Command) {
     :compare(files, options) => {
       print(compare.report(gather(load_all(files), options.markets, options.precision).quotes))
     }
-    :trend(files, options) => follow_weeks(load_all(files), options)
+    :trend(files, options, reporting) => follow_weeks(load_all(files), options, reporting)
     :redraw(files, options) => draw_plot(load_all(files), options)
     :draw(file, options, listing) => {
       draw_plot([load_list(file, listing, options.precision)], options)

@@ -999,6 +999,130 @@ test "trend never guesses at a week" with scenarios {
   })
 }
 
+const csv_heading = "market,week,quotes,median,change,percent,unit,remarks"
+
+test "trend --csv has a line for each of the table's rows" with scenarios {
+  with_dated_plots(() => {
+    stdout = """
+      market,week,quotes,median,change,percent,unit,remarks
+      Makola,2026-12-07,5,48,,,cedis per bucket,
+      Makola,2026-12-14,4,54,6,12.5,cedis per bucket,
+      Makola,2027-01-04,2,51.5,-2.5,-4.6,cedis per bucket,over 3 weeks
+      Kejetia,2026-12-07,4,42,,,cedis per bucket,
+
+      """
+    expect run_command("trend --csv w1.txt w2.txt w5.txt") == CommandResult { stdout }
+  })
+}
+
+test "trend --csv keeps the plots' decimals, and the order of --market" with scenarios {
+  with_tool(() => {
+    key_line = "Key: 2 | 4 | 5 = 4.2 and 4.5 cedis per kg"
+    scenarios.write_file("b.txt", "Date: 2027-01-04\n{key_line}\nYeji | | Ho\n0 | 4 | 0 1\n")
+    scenarios.write_file("a.txt", "Date: 2027-01-03\n{key_line}\nHo | | Yeji\n5 | 4 | 0 0\n")
+    stdout = """
+      {csv_heading}
+      Ho,2026-12-28,1,4.5,,,cedis per kg,
+      Ho,2027-01-04,2,4.05,-0.45,-10.0,cedis per kg,
+      Yeji,2026-12-28,2,4.0,,,cedis per kg,
+      Yeji,2027-01-04,1,4.0,0.0,0.0,cedis per kg,
+
+      """
+    expect run_command("trend b.txt a.txt -m Ho -m Yeji --csv") == CommandResult { stdout }
+  })
+}
+
+test "trend --csv has empty cells for no percent and no unit" with scenarios {
+  with_tool(() => {
+    scenarios.write_file("a.txt", "Date: 2026-12-01\nKey: 0 | 5 = 5\n0 | 0 0 2\n")
+    input = "Date: 2026-12-15\nKey: 0 | 5 = 5\n0 | 3\n"
+    stdout = """
+      {csv_heading}
+      Unnamed,2026-11-30,3,0,,,,
+      Unnamed,2026-12-14,1,3,3,,,over 2 weeks
+
+      """
+    expect run_command("trend --csv a.txt -", input: input) == CommandResult { stdout }
+  })
+}
+
+test "trend --csv quotes a name or a unit that needs it" with scenarios {
+  with_tool(() => {
+    input = """
+      Date: 2026-12-08
+      Key: 2 | 4 | 5 = 42 and 45 cedis per "olonka", heaped
+      Makola, Accra | | Ho
+      4 2 | 4 | 5
+      """
+    unit = `"cedis per ""olonka"", heaped"`
+    stdout = """
+      {csv_heading}
+      "Makola, Accra",2026-12-07,2,43,,,{unit},
+      Ho,2026-12-07,1,45,,,{unit},
+
+      """
+    expect run_command("trend --csv -", input: input) == CommandResult { stdout }
+  })
+}
+
+test "trend --csv has no line for a market with no quotes" with scenarios {
+  with_tool(() => {
+    scenarios.write_file(
+      "a.txt",
+      "Date: 2026-12-08\nKey: 2 | 4 | 5 = 42 and 45 cedis\nMakola | | Kejetia\n | 4 | 1 6\n",
+    )
+    scenarios.write_file("b.txt", "Date: 2026-12-11\nKey: 4 | 5 = 45 cedis\n | Kejetia\n4 | 9\n")
+    expect run_command("trend --csv a.txt b.txt")
+      == CommandResult { stdout: "{csv_heading}\nKejetia,2026-12-07,3,46,,,cedis,\n" }
+  })
+}
+
+test "trend --csv still tells what a coarser precision loses" with scenarios {
+  with_tool(() => {
+    input = "Date: 2026-12-08\nKey: 4 | 5 = 4.5\nNote: new scales\n4 | 0 5"
+    stdout = "{csv_heading}\nUnnamed,2026-12-07,2,4,,,,\n"
+    stderr = """
+      Cutting standard input from steps of 0.1 to steps of 1 changes 1 of its 2 prices.
+      standard input, Unnamed: 4.5 to 4
+
+      """
+    expect run_command("trend --csv - --precision 1", input: input)
+      == CommandResult { stdout, stderr }
+  })
+}
+
+test "trend --csv remarks on a doubt, however often its plot is redrawn" with scenarios {
+  with_tool(() => {
+    scenarios.write_file("okra.txt", "{okra}Date: 2026-12-08")
+    doubt = "okra.txt:3, Makola: 42 is written after 47, so {advice}."
+    stdout = "{csv_heading}\nMakola,2026-12-07,5,47,,,cedis,\"{doubt}\"\n"
+    stderr = run_command("trend okra.txt").stderr
+    expect run_command("trend --csv okra.txt") == CommandResult { stdout, stderr }
+
+    twice = run_command("redraw -", input: run_command("redraw okra.txt").stdout).stdout
+    expect run_command("trend --csv -", input: twice) == CommandResult { stdout }
+  })
+}
+
+test "trend --csv refuses what trend does, and prints no heading" with scenarios {
+  other = each("old.txt", "both.txt", "bad", "./w5.txt", "week", "missing", "-m Bole")
+  with_dated_plots(() => {
+    scenarios.write_file("both.txt", two_weeks)
+    followed = run_command("trend --csv w5.txt {other}")
+    expect followed.exit_code != 0 and followed.stdout == ""
+    expect followed == run_command("trend w5.txt {other}")
+  })
+}
+
+test "only trend takes --csv" with scenarios {
+  command = each("prices", "check", "compare", "redraw", "draw")
+  with_dated_plots(() => {
+    expect run_command("{command} --csv w1.txt")
+      == CommandResult { exit_code: 2, stderr: "stemplot: unknown option --csv (see --help)\n" }
+    expect run_command("trend --help").stdout.contains("--csv")
+  })
+}
+
 // Days are counted from Monday 2026-12-21, so that four weeks cross a year's end.
 type DayCount = Int where 0 <= it <= 27
 
