@@ -1,4 +1,5 @@
 // These tests run the real main on a simulated machine.
+import csv
 import server/scenarios { CommandResult, run_command, start_command }
 
 const week = """
@@ -1243,6 +1244,28 @@ fn trend_by_hand(trips: [Trip], choice: Choice, step: Int) -> List<Text> {
   ["market week quotes median change percent"] + rows + [""] + sentences + empty
 }
 
+// Returns the cells that --csv gives for one of the rows from `trend_by_hand`.
+fn cells_by_hand(row: Str, trips: [Trip]) -> List<Text> {
+  words = row.words().list()
+  town = Town.from_name(words[0]) else panic("a row begins with its town")
+  var doubts = List<Text>()
+  for at, trip in trips {
+    if trip.known().any(day => date_after(day / 7 * 7) == words[1]) {
+      doubts += trip.visit.doubts("visit{at}", Choice { towns: [(town, :lower)] })
+    }
+  }
+
+  var cells: List<Text> = List.filled(8, "")
+  for at, word in words.first_items(6) {
+    if word != "n/a" { cells[at] = word.replace("+", "").replace("%", "") }
+  }
+
+  span = words[min(6, words.size)..].join(" ")
+  noted = doubts.join(" ").replace("Note: ", "").lower_ascii()
+  cells[7] = [span, noted].filter(remark => not remark.is_empty()).join("; ")
+  cells
+}
+
 fn check_trend(trips: [Trip], choice: Choice) {
   if not choice.is_in(trips.map(trip => trip.visit)) { return }
   if trips.all(trip => trip.towns(choice).is_empty()) { return }
@@ -1253,7 +1276,10 @@ fn check_trend(trips: [Trip], choice: Choice) {
   with_tool(() => {
     arguments = "{set_up_trips(trips, choice)} --precision {step}"
     followed = run_command("trend {arguments}")
+    listed = run_command("trend {arguments} --csv")
+    expect listed.exit_code == followed.exit_code and listed.stderr == followed.stderr
     if not refusals.is_empty() {
+      expect listed.stdout == ""
       expect followed.exit_code == 1 and followed.stdout == ""
       expect refusals.has(last_line(followed.stderr))
       return
@@ -1264,8 +1290,12 @@ fn check_trend(trips: [Trip], choice: Choice) {
     expect notes_in(followed.stdout) == notes_in(compared.stdout)
     expect not followed.stdout.contains(" \n")
     lines = followed.stdout.cut_text("\nNote: ").0.lines()
-    expect lines.map(line => line.words().list().join(" ").lower_ascii())
-      == trend_by_hand(trips, choice, step)
+    by_hand = trend_by_hand(trips, choice, step)
+    expect lines.map(line => line.words().list().join(" ").lower_ascii()) == by_hand
+
+    rows = by_hand[1..by_hand.find("") else panic("a blank line ends the table")]
+    expect csv.rows(listed.stdout.lower_ascii(), ',')[1..]
+      == rows.map(row => cells_by_hand(row, trips))
   })
 }
 

@@ -20,6 +20,11 @@ timeout 30 "$PROGRAM" trend w* > out
 [ "$(awk '/^M[0-9]/ { rows++; quotes += $3 } END { print rows, quotes }' out)" = '1566 201600' ]
 grep -qF 'At M1 the median went from 44.5 to 134.5 (+202.2%).' out
 
+# The CSV has the same rows and figures.
+timeout 30 "$PROGRAM" trend --csv w* > sheet
+awk '/^M[0-9]/ { gsub(/[+%]/, ""); print $1 "," $2 "," $3 "," $4 "," $5 "," $6 ",," }' out > rows
+tail -n +2 sheet | cmp - rows
+
 # A redrawn plot keeps all 3,360 dates, and so clashes with its last day.
 timeout 30 "$PROGRAM" redraw w* -m M1 -m M2 > all 2> left_out
 [ "$(head -n 1 all | tr ',' '\n' | wc -l)" -eq 3360 ]
@@ -37,3 +42,5 @@ awk 'BEGIN {
 
 timeout 30 "$PROGRAM" trend w* > out
 [ "$(grep -c '^At M[0-9]* the median was 41\.$' out)" = 10080 ]
+timeout 30 "$PROGRAM" trend --csv w* > sheet
+[ "$(grep -c '^M[0-9]*,2026-12-07,1,41,,,,$' sheet)" = 10080 ]

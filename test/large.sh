@@ -35,3 +35,12 @@ cmp once twice
 [ "$(grep -c '^Note: doubtful:.* is written after ' twice)" = 100000 ]
 "$PROGRAM" compare doubtful -m Wa > compared 2> warnings
 [ "$(grep -c '^Note: ' compared)" = 50000 ]
+
+# Each of those doubts is among a trend's remarks, whether or not its plot was redrawn.
+for plot in doubtful twice; do
+  echo 'Date: 2026-12-08' >> $plot
+  "$PROGRAM" trend --csv $plot > sheet 2> warnings
+  [ "$(wc -l < sheet)" -eq 3 ]
+  [ "$(grep '^Wa,' sheet | grep -o ' Wa: ' | wc -l)" -eq 50000 ]
+  [ "$(grep -o ' is written after ' sheet | wc -l)" -eq 100000 ]
+done
