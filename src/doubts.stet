@@ -33,6 +33,8 @@ pub fn describe(source: Source) -> List<Text> {
 // Returns the notes of doubt about one of a plot's markets. Those that it has kept from before it
 // was redrawn come first.
 pub fn about(source: Source, market: Market) -> List<Text> {
+  claim every doubt in market.doubts { result.has(wording(source, market, doubt)) }
+
   kept =
     source.quotes.notes.filter(note => doubted_name(note) is some(name) and market.is_named(name))
   kept + market.doubts.map(doubt => wording(source, market, doubt))

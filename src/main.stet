@@ -96,6 +96,14 @@ claim before trend.report(markets, quotes) {
     and markets == followed
 }
 
+claim before trend_csv.write(markets, quotes, sources) {
+  last gather returned gathered
+    and quotes == gathered.quotes
+    and sources == gathered.chosen
+    and last weeks.follow(gathered.chosen, gathered.quotes) returned followed
+    and markets == followed
+}
+
 fn tell(message: Str) { io.print_error(printf.replace_control_chars(message)) }
 
 fn stop(reason: Stop, message: Str) -> Stop {

@@ -2,7 +2,7 @@
 import csv
 import time { Date }
 import ./doubts
-import ./survey { Source, Survey }
+import ./survey { Market, Source, Survey }
 import ./trend { Row }
 import ./weeks { Series }
 
@@ -55,7 +55,20 @@ fn remarks(row: Row, doubted: DoubtsByRow) -> Text {
   if row.span.is_empty() { notes.join(" ") } else { "{row.span}; {notes.join(" ")}" }
 }
 
+// Whether the doubts about a plot's market are listed for the row that has its quotes.
+spec fn lists_doubts(doubted: DoubtsByRow, source: Source, market: Market) -> Bool {
+  if market.prices.size > 0 and source.quotes.dates.week() is some(monday) {
+    every note in doubts.about(source, market) {
+      doubted.get((survey.name_key(market.name), monday)) is some(notes) and notes.has(note)
+    }
+  }
+}
+
 fn doubts_by_row(sources: [Source]) -> DoubtsByRow {
+  claim every source in sources {
+    every market in source.quotes.markets { lists_doubts(result, source, market) }
+  }
+
   var doubted = DoubtsByRow()
   for source in sources {
     // A plot that isn't in one week has been refused by now, if it has quotes.
