@@ -9,7 +9,7 @@ Build it with `stet build`, and copy tmp/main to a folder on your PATH as `stemp
 | `stemplot check PLOT...` | looks for misplaced digits and other mistakes |
 | `stemplot prices PLOT` | lists every quote, as CSV |
 | `stemplot compare PLOT...` | pools the plots, and compares the markets' medians |
-| `stemplot trend PLOT...` | follows each market's median from week to week |
+| `stemplot trend PLOT...` | follows each market's median from week to week. `--csv` gives it for a spreadsheet |
 | `stemplot redraw PLOT...` | pools the plots, and draws them with a suitable number of rows |
 | `stemplot draw LIST` | draws a plot from lines of `market,price`, or just `price`. `--date 2026-12-08` dates it |
 
@@ -81,6 +81,18 @@ Change is the exact difference from the market's previous row. Percent is that a
     $ stemplot redraw dec08.txt dec17.txt | stemplot compare - dec08.txt
     stemplot: standard input and dec08.txt both have Makola on 2026-12-08, which would double its quotes
 
+## A trend for a spreadsheet
+    $ stemplot trend --csv dec08.txt dec17.txt jan05.txt
+    market,week,quotes,median,change,percent,unit,remarks
+    Makola,2026-12-07,5,48,,,cedis per bucket,
+    Makola,2026-12-14,4,54,6,12.5,cedis per bucket,
+    Makola,2027-01-04,2,51.5,-2.5,-4.6,cedis per bucket,over 3 weeks
+    Kejetia,2026-12-07,4,42,,,cedis per bucket,
+
+Add `> tomatoes.csv` to save it. It has the table's rows, and nothing beneath them. Figures have no `+` or `%`, and one that's blank or `n/a` is an empty cell. Text is quoted as in `prices`, and gets a `'` if it could run as a formula. The other options and the refusals are those of `trend`.
+
+If a row has a price from digits that got a warning, the note about that goes under its `remarks`, even if the plot has been redrawn since. Other notes are left out. What `--precision` loses is still listed on standard error.
+
 ## Writing a plot
 A plot is a text file like the one drawn above. Its columns needn't line up, and a line that starts with `#` is a comment.
 
@@ -104,6 +116,8 @@ A redrawn plot is sorted, so `redraw`, `compare` and `trend` turn each warning a
 - A list carries no precision, so a plot in steps of 10 needs `--precision 10` to come back from `prices` and `draw` as it was.
 - A list carries no dates, so give them to `draw` again with `--date`.
 - A list carries no notes either, so a doubt doesn't come back from `prices` and `draw`.
+- `trend --csv` knows a redrawn plot's doubt by the words of its note. If you rename a market by hand, rename it in the note too.
+- CSV is plain UTF-8. If Excel garbles a sign such as ₵, import the file as UTF-8.
 
 ## What's proved, and what's tested
 Each part says what's proved for every input, and then where that proof stops. The proofs cover the runs that finish, and don't rule out a crash.
@@ -143,5 +157,9 @@ Each part says what's proved for every input, and then where that proof stops. T
 - Proved: sorting into weeks is refused just when a plot has chosen quotes, and has an unknown date or covers several weeks.
 - Proved: the size of a percent is rounded to the nearest tenth, with halves going up, and there's none just when the earlier median is 0.
 - Only tested: which refusal is given; that no week is empty; the order of the markets; and printing the report, which includes taking each week's median in the proved way, choosing which two to compare, the changes, the signs and the number of weeks between rows.
+
+**A trend as CSV**
+- Proved: it's made from the same weeks as the table. Each doubt that's found about a market with quotes is listed for that market and its plot's week.
+- Only tested: that its rows and figures are the table's, though one function works them out for both; that every line reads back with the heading's eight cells; quoting and formulas; finding the doubts among a redrawn plot's notes; and that each listed doubt is printed in its own row's remarks, and in no other.
 
 Reading and writing CSV, writing a price or a date as text, the exit codes, and how each command passes its files and options to these parts are only tested. `redraw`, `compare` and `trend` are also tested from end to end against a simple model, and the built program is run on 200,000 quotes and on 10,400 plots.
