@@ -122,26 +122,37 @@ A redrawn plot is sorted, so `redraw`, `compare` and `trend` turn each warning a
 ## What's proved, and what's tested
 Each part says what's proved for every input, and then where that proof stops. The proofs cover the runs that finish, and don't rule out a crash.
 
+Some jobs are only tested, wherever they come up:
+- deciding whether two names, or two units, are the same
+- printing reports and messages, and the words, figures and line numbers in notes and messages
+- reading and writing CSV, and writing a price or a date as text
+- the exit codes, and how each command passes on its files and options
+
 **Reading a plot**
-- Proved: each digit on one side of a row becomes one leaf, read outward on the left. Each market gets one price for each leaf and each extreme on its own side, and no others. A leaf's price is its stem and digit at the key's precision, which is chosen to make the key's example true.
-- Proved: a plot yields no prices just when an error was found in it. When several plots are loaded, none is skipped.
-- Only tested: taking a file apart into its key, dates, heading, rows, cells and extremes, and taking the key and the dates apart. That a correct plot is accepted is tested on generated plots in every notation.
+- Proved: each digit beside a stem becomes one leaf, read outward on the left. Each market gets one price for each leaf and each extreme on its own side, and no others.
+- Proved: a leaf's price is its stem and digit, scaled so that the key's example is true.
+- Proved: a plot is refused just when an error was found in it. When several plots are loaded, none is skipped.
+- Only tested: taking a file apart into its key, dates, heading, rows, cells and extremes, and reading the key and the dates. That a correct plot is accepted is tested on generated plots in every notation.
 
 **Misplaced digits**
-- Proved: rows are split as their marks say, or are counted off in turn if they have none, or else the plot is refused. If they can be read in several ways, the one that misplaces the fewest digits is used. Every row is then checked, with one error for each digit that it can't hold, and one if it's out of order.
+
+A *doubt* is the record of a warning: two neighboring digits on a row that are out of order.
+- Proved: rows are split as their marks say, or are counted off in turn if they have none, or else the plot is refused. Of the readings that are tried, the one that misplaces the fewest digits is used.
+- Proved: every row is checked, with one error for each digit that it can't hold, and one if the row is out of order.
 - Proved: in a plot that's accepted, each price on a row is lower than all those on the rows below it, and no extreme lies among the prices on its market's rows.
-- Proved: unless the plot says that it's unsorted, a market has a doubt for each row whose digits on its side are out of order, and for no other. It holds the prices of two neighboring digits there that are out of order.
-- Only tested: which half or fifth each mark stands for, which way is chosen on a tie, the warning about a digit out of order, that the doubt names the same two digits, and each message's words and line number.
+- Proved: a market has a doubt for each row where its digits are out of order, and for no other. A plot that says it's unsorted has none.
+- Only tested: which half or fifth each mark stands for, which reading is chosen on a tie, and that the warning is printed and names the same two digits as the doubt.
 
 **Combining plots**
-- Proved: choosing markets and pooling weeks gives each chosen market all of its own quotes, as many times as they were quoted, and no others. No price changes unless `--precision` is given, and then it only loses its finer digits.
-- Proved: plots are combined just when no two of them clash, their units match, and they either share a precision or none is coarser than the one that was asked for.
-- Proved: two plots clash just when they share a known date, and both have quotes from the same chosen market. A pool has the known dates of each plot that gives it a quote, and no others, each once and earliest first. It has `unknown` if one of those plots does. Any plot that would clash with one of them clashes with the pool.
-- Proved: each plot that's cut gets a note, and the quotes that change are counted for it. Every price that changes has an entry in the list of lost detail. The plots' earlier notes are kept.
-- Proved: each doubt about a chosen market gets a note, after its plot's own notes and before those of lost detail.
-- Proved: a plot has a line on what's left out just when it lacks a chosen market and has one that isn't chosen. No plots are combined without those lines being passed on for printing.
+
+Two plots *clash* if they share a known date, and both have quotes from the same chosen market.
+- Proved: each chosen market gets all of its own quotes, as many times as they were quoted, and no others. No price changes unless `--precision` is given, and then it only loses its finer digits.
+- Proved: plots are combined just when no two of them clash, their units match, and their precisions agree. With `--precision`, that means none is coarser than the one you asked for. Without it, they must all be the same.
+- Proved: the result has the dates of the plots that give it a quote, including `unknown`, and no others. Each is there once, earliest first. A plot that would clash with one of those plots clashes with the result too.
+- Proved: the result keeps each plot's notes, and adds one for each doubt about a chosen market. It ends with a note for each plot that's cut, and an entry for every price that changes.
+- Proved: a line on what `--market` leaves out is made just when a plot lacks a chosen market, and has one that isn't chosen. It's passed on for printing before any plots are combined.
 - Proved: the prices, unit and notes that are drawn or compared are the ones that combining gave.
-- Only tested: whether two names, or two units, are the same; that a note of lost detail shows its count, and says when that's only of the chosen prices; that each entry shows the right file, market, prices and number of quotes; that no unchanged price is listed; showing that list with a refusal; what a doubt's note shows, and the order of one plot's doubts; the names in the line on what's left out; which clash is named, and its words; and noticing a file that's given twice.
+- Only tested: that no unchanged price is listed as cut, the order of one plot's doubts, which clash is named, and noticing a file that's given twice.
 
 **Drawing**
 - Proved: the layout puts each quote in exactly one place on its own market's side, either on a row that can hold it or among the extremes, and adds none. Its rows go upward.
@@ -150,16 +161,18 @@ Each part says what's proved for every input, and then where that proof stops. T
 
 **Medians**
 - Proved: a market's median is its middle price, or exactly halfway between the middle two. At least half of its quotes are at or below it, and at least half at or above it.
-- Only tested: ranking the markets, the differences between them, and printing the report.
+- Only tested: ranking the markets, and the differences between them.
 
 **Trends**
-- Proved: each chosen quote is in exactly one of the weeks that are passed to the report: its own market's, from the Monday to the Sunday that all of its plot's dates lie in. A week has no other prices, and a market's weeks go earliest first.
-- Proved: sorting into weeks is refused just when a plot has chosen quotes, and has an unknown date or covers several weeks.
-- Proved: the size of a percent is rounded to the nearest tenth, with halves going up, and there's none just when the earlier median is 0.
-- Only tested: which refusal is given; that no week is empty; the order of the markets; and printing the report, which includes taking each week's median in the proved way, choosing which two to compare, the changes, the signs and the number of weeks between rows.
+- Proved: each chosen quote is sorted into exactly one week of its own market: the Monday to Sunday that all of its plot's dates lie in. A week has no other prices, and a market's weeks go earliest first.
+- Proved: sorting into weeks is refused just when a plot with chosen quotes has an unknown date, or covers several weeks.
+- Proved: a percent is rounded to the nearest tenth, with halves going away from zero. There's none just when the earlier median is 0.
+- Only tested: turning those weeks into rows, which means taking each week's median in the proved way, choosing which two to compare, and giving the change, the signs and "over N weeks". So are the order of the markets, that no week is empty, and which refusal is given.
 
 **A trend as CSV**
-- Proved: it's made from the same weeks as the table. Each doubt that's found about a market with quotes is listed for that market and its plot's week.
-- Only tested: that its rows and figures are the table's, though one function works them out for both; that every line reads back with the heading's eight cells; quoting and formulas; finding the doubts among a redrawn plot's notes; and that each listed doubt is printed in its own row's remarks, and in no other.
+- Proved: it's made from the same weeks as the table.
+- Only tested: that its rows and figures are the table's, that every line has the heading's eight cells, and that text is quoted and can't run as a formula.
+- Partly proved: that a doubt reaches its row's `remarks`. Each doubt that's found is proved to be filed under its market and week. Finding the doubts among a redrawn plot's notes, and printing them on the right rows, are only tested.
+- The notes on cut prices don't reach the CSV. Listing what `--precision` loses on standard error is only tested.
 
-Reading and writing CSV, writing a price or a date as text, the exit codes, and how each command passes its files and options to these parts are only tested. `redraw`, `compare` and `trend` are also tested from end to end against a simple model, and the built program is run on 200,000 quotes and on 10,400 plots.
+`redraw`, `compare` and `trend` are also tested from end to end against a simple model, and the built program is run on 200,000 quotes and on 10,400 plots.
