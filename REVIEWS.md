@@ -6,7 +6,7 @@ Two small bugs were found. Neither changes a price, a count or a median.
 ### What was tried
 - 3,000 generated sets of plots against a separate model: every notation, steps from 0.000001 to 10,000,000, dates from year 1 to 9999, and names and units with commas, quotes and formula signs. They went through `prices` and `draw`, repeated `redraw`, `trend` and `trend --csv`. All prices, medians, changes, percents, cells and counts of doubts agreed.
 - 40,000 damaged copies of the example plots, with no crash.
-- By hand: odd keys, headings, extremes and dates, byte-order marks, odd file names, pipes, a file cut short, a full disk, and each limit in README.md.
+- By hand: odd keys, headings, extremes and dates, byte-order marks, odd file names, pipes, a file cut short, a full disk, and the limits in README.md. No spreadsheet program was tried.
 - A million quotes, which take 2 to 4 seconds in `draw`, `redraw` and `trend --csv`.
 
 ### Bugs
