@@ -1346,3 +1346,56 @@ test "a known day never counts twice, however often its quotes are redrawn" (
     }
   })
 }
+
+const dec15 = "Date: 2026-12-15\nKey: 4 | 5 = 45 cedis\n  | Makola\n4 | 1 7 8\n5 | 3\n"
+
+test "trend --csv says on a row that its prices were cut" with scenarios {
+  with_tool(() => {
+    scenarios.write_file("dec15.txt", dec15)
+    scenarios.write_file(
+      "jan05.txt",
+      "Date: 2027-01-05\nKey: 44 | 8 = 44.8 cedis\n   | Makola\n44 | 8 9 9\n",
+    )
+    cut = "jan05.txt, Makola: 44.8 to 44, 44.9 to 44 (2 times)"
+    stdout = """
+      {csv_heading}
+      Makola,2026-12-14,4,47.5,,,cedis,
+      Makola,2027-01-04,3,44,-3.5,-7.4,cedis,"over 3 weeks; Cut in {cut}."
+
+      """
+    stderr = "Cutting jan05.txt from steps of 0.1 to steps of 1 changes 3 of its 3 prices.\n{cut}\n"
+    expect run_command("trend --csv --precision 1 dec15.txt jan05.txt")
+      == CommandResult { stdout, stderr }
+  })
+}
+
+test "trend --csv remarks on a cut from an earlier redraw, after the doubts" with scenarios {
+  with_tool(() => {
+    doubt = "fine.txt:5, Makola: 44.8 is written after 44.9, so {advice}."
+    cut = "fine.txt, Makola: 44.8 to 44, 44.9 to 44"
+    scenarios.write_file("dec15.txt", dec15)
+    scenarios.write_file(
+      "cut.txt",
+      """
+        Date: 2027-01-05
+        Key: 2 | 4 | 5 = 42 and 45 cedis
+
+        Makola |    | Ho
+               | 4t | 3 3
+           4 4 | 4f |
+
+        Note: {doubt}
+        Note: Cutting fine.txt from steps of 0.1 to steps of 1 changes 2 of its 4 prices.
+        Note: {cut}
+        """,
+    )
+    stdout = """
+      {csv_heading}
+      Makola,2026-12-14,4,47.5,,,cedis,
+      Makola,2027-01-04,2,44,-3.5,-7.4,cedis,"over 3 weeks; {doubt} Cut in {cut}."
+      Ho,2027-01-04,2,43,,,cedis,
+
+      """
+    expect run_command("trend --csv dec15.txt cut.txt") == CommandResult { stdout }
+  })
+}
