@@ -1244,14 +1244,26 @@ fn trend_by_hand(trips: [Trip], choice: Choice, step: Int) -> List<Text> {
   ["market week quotes median change percent"] + rows + [""] + sentences + empty
 }
 
+// Returns the remarks, in lower case, for cutting a town's prices from steps of `from` to `to`.
+fn Visit.cuts(self, file: Str, town: Town, from: Int, to: Int) -> List<Text> {
+  changed = cedis_at(town, [self], from).filter(cedis => cedis % to != 0)
+  changes = Set.of(changed).keys().map(cedis => {
+    times = changed.count(other => other == cedis)
+    "{cedis} to {cedis / to * to}" + if times > 1 { " ({times} times)" } else { "" }
+  })
+
+  changes.chunks(4).map(few => "cut in {file}, {town.name}: {few.join(", ")}.")
+}
+
 // Returns the cells that --csv gives for one of the rows from `trend_by_hand`.
-fn cells_by_hand(row: Str, trips: [Trip]) -> List<Text> {
+fn cells_by_hand(row: Str, trips: [Trip], step: Int) -> List<Text> {
   words = row.words().list()
   town = Town.from_name(words[0]) else panic("a row begins with its town")
-  var doubts = List<Text>()
+  var doubts = List<Text>(), cuts = List<Text>()
   for at, trip in trips {
     if trip.known().any(day => date_after(day / 7 * 7) == words[1]) {
       doubts += trip.visit.doubts("visit{at}", Choice { towns: [(town, :lower)] })
+      cuts += trip.visit.cuts("visit{at}", town, 1, step)
     }
   }
 
@@ -1261,7 +1273,7 @@ fn cells_by_hand(row: Str, trips: [Trip]) -> List<Text> {
   }
 
   span = words[min(6, words.size)..].join(" ")
-  noted = doubts.join(" ").replace("Note: ", "").lower_ascii()
+  noted = (doubts + cuts).join(" ").replace("Note: ", "").lower_ascii()
   cells[7] = [span, noted].filter(remark => not remark.is_empty()).join("; ")
   cells
 }
@@ -1295,7 +1307,7 @@ fn check_trend(trips: [Trip], choice: Choice) {
 
     rows = by_hand[1..by_hand.find("") else panic("a blank line ends the table")]
     expect csv.rows(listed.stdout.lower_ascii(), ',')[1..]
-      == rows.map(row => cells_by_hand(row, trips))
+      == rows.map(row => cells_by_hand(row, trips, step))
   })
 }
 
@@ -1397,5 +1409,49 @@ test "trend --csv remarks on a cut from an earlier redraw, after the doubts" wit
 
       """
     expect run_command("trend --csv dec15.txt cut.txt") == CommandResult { stdout }
+  })
+}
+
+// A plot that may be redrawn before trend gets it. The first redraw cuts it to steps of 10.
+type Handled { visit: Visit, week: Fortnight, redraws: Redraws }
+type Fortnight = Int where 0 <= it <= 1
+type Redraws = Int where 0 <= it <= 3
+type Pile = List<Handled> where 1 <= it.size <= 3
+
+test "a row lists each of its own cuts, and no other, however often its plots were redrawn" (
+  pile: Pile,
+  is_cut_further: Bool,
+) with scenarios {
+  step = if is_cut_further { 100 } else { 10 }
+  plots = pile.filter(plot => plot.visit.sides().any(side => side.1.size > 0))
+  if plots.is_empty() { return }
+
+  with_tool(() => {
+    var arguments = "--precision {step}"
+    for at, plot in plots {
+      var text = "{plot.visit.written()}Date: {date_after(7 * plot.week + at)}"
+      for _ in 0..plot.redraws {
+        text = run_command("redraw - --precision 10", input: text).stdout
+      }
+
+      scenarios.write_file("visit{at}", text)
+      arguments += " visit{at}"
+    }
+
+    listed = run_command("trend --csv {arguments}")
+    expect listed.exit_code == 0
+    for cells in csv.rows(listed.stdout.lower_ascii(), ',')[1..] {
+      town = Town.from_name(cells[0]) else panic("a row begins with its town")
+      var kept = List<Text>(), fresh = List<Text>()
+      for at, plot in plots {
+        if date_after(7 * plot.week) != cells[1] { continue }
+        if plot.redraws > 0 { kept += plot.visit.cuts("standard input", town, 1, 10) }
+        fresh += plot.visit.cuts("visit{at}", town, if plot.redraws > 0 { 10 } else { 1 }, step)
+      }
+
+      // The table has each plot's own notes first, and ends with what's cut now.
+      expect cells[7].ends_with((kept + fresh).join(" "))
+      expect cells[7].count("cut in ") == kept.size + fresh.size
+    }
   })
 }

@@ -1,6 +1,6 @@
 import ./combine
 import ./dates
-import ./helpers { market_of, survey_of }
+import ./helpers { market_of, precision_of, survey_of }
 import ./price_list
 import ./survey { Market }
 
@@ -83,4 +83,47 @@ test "a doubt is remarked on in the row that has its prices, and other notes in 
     Wa,2026-12-21,2,44.5,0,0.0,,over 2 weeks
 
     """
+}
+
+// Returns what a redraw leaves of a plot in steps of 0.1, once it's cut to whole cedis.
+fn cut_and_redrawn(file: Str, markets: [Market]) -> Source {
+  fine = Survey { ..plot_on("2026-12-08", markets).quotes, precision: precision_of("0.1") }
+  cut = combine.combine([Source { name: file, quotes: fine }], precision_of("1")).quotes
+  Source { name: "plot", quotes: Survey { ..cut, notes: cut.notes.map(note => survey.tidy(note)) } }
+}
+
+fn remarks_in(sources: [Source]) -> List<Text> {
+  csv.rows(written(sources), ',')[1..].map(cells => csv.unescape_formula(cells[7]))
+}
+
+test "a kept cut goes to its own market, whatever the markets and its file are called" (
+  file: Text,
+) {
+  names = ["Accra", "Makola, Accra", "Old, Makola, Accra", "4.5 to 4, Ho"]
+  cut_name = each(names)
+  whole = each("", "Cutting ") + file + each("", " ", ", Makola", ": 4.5 to 4", " from steps of 1.")
+  markets = names.map(name => market_of(name, if name == cut_name { "44.8" } else { "44" }))
+  note = survey.tidy("{whole}, {cut_name}: 44.8 to 44")
+  expect remarks_in([cut_and_redrawn(whole, markets)])
+    == names.map(name => if name == cut_name { "Cut in {note}." } else { "" })
+}
+
+test "a kept cut is found without its summary, but a note that just looks like one isn't" {
+  (note, is_cut) = each(
+    ("a, b.txt, HO: 44.8 to 44", true),
+    ("Monday, Ho: 40 to 44", false),
+    ("Monday, Ho: 44 to 40", false),
+    ("Monday, Ho: 44 to 44", false),
+    ("Monday, Ho: 44.2 to 44.8", false),
+    ("Monday, Ho: ask Ama to call", false),
+    ("Ho: 44.8 to 44", false),
+  )
+  expect remarks_in([plot_on("2026-12-08", [market_of("Ho", "40 44")], notes: [note])])
+    == [if is_cut { "Cut in {note}." } else { "" }]
+}
+
+test "a cut isn't remarked on once its prices have been dropped, and others collected" {
+  var plot = cut_and_redrawn("tue", [market_of("Ho", "44.8 47.5")])
+  plot.quotes.markets = [market_of("Ho", "60 61")]
+  expect remarks_in([plot]) == [""]
 }
