@@ -1,7 +1,7 @@
 # Notes
 
 ## Open questions
-- Should the file from `trend --csv` show doubts about misplaced digits? Its ticket allows nothing beneath the rows, and only names "over N weeks" for `remarks`. But the file is sent as it is, and rule 7 says that a result has to own up to a doubt. So for now a doubt's note goes under `remarks`, on the row that it affects.
+None.
 
 ## Rules that must always hold
 1. Each digit beside a stem is one quote, worth what the key says. Digits on the left are read outward from the center.
@@ -17,6 +17,7 @@
 11. Dates change nothing in what `check`, `prices`, `compare`, `redraw` and `draw` say of plots that have none.
 12. `trend --csv` has the same rows as the table, with the same figures.
 13. Every line of `trend --csv` has as many cells as the heading, whatever the names and units are.
+14. If a row of the CSV has a price that was cut, that row says so, however often the plot was redrawn.
 
 ## Other rules
 - A price isn't negative, and has up to 11 digits and 6 decimals, so that all arithmetic is exact. A comma in a number is refused, since 1,250 has two readings.
@@ -47,4 +48,5 @@
 - A clash is refused before a difference in units or precision, and those before a plot that `trend` can't put in a week. Then the first plot with an unknown date is named, even if one that covers several weeks comes before it.
 - In `trend`, a change that rounds to no percent keeps its sign, as in `-0.0%`. From a median of 0 the percent is `n/a` even if nothing changed, and so it is in the market's sentence.
 - In `trend --csv`, such a fall is `-0.0`, and such a rise is `0.0`. Each cell of text is quoted by itself, so a figure never is, though `prices` may quote a whole line.
-- A row's `remarks` have "over N weeks" first, then a semicolon if doubts follow. Those come plot by plot, with a space between them. A plot's note only counts for a row if the plot has quotes in that row.
+- A row's `remarks` have "over N weeks" first, then a semicolon if notes follow, with a space between each two. Doubts come first, then cuts that were kept from a redraw, then those that `--precision` makes now, each kind plot by plot. A plot's note only counts for a row if the plot has quotes in that row.
+- A kept note only counts as a market's cut while the market has one of the prices that it lists, as they'd be at the plot's precision. If a comma leaves it unclear where the file's name ends and the market's begins, the `Cutting` note above it decides.

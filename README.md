@@ -91,7 +91,9 @@ Change is the exact difference from the market's previous row. Percent is that a
 
 Add `> tomatoes.csv` to save it. It has the table's rows, and nothing beneath them. Figures have no `+` or `%`, and one that's blank or `n/a` is an empty cell. Text is quoted as in `prices`, and gets a `'` if it could run as a formula. The other options and the refusals are those of `trend`.
 
-If a row has a price from digits that got a warning, the note about that goes under its `remarks`, even if the plot has been redrawn since. Other notes are left out. What `--precision` loses is still listed on standard error.
+If a row has a price from digits that got a warning, the note about that goes under its `remarks`, even if the plot has been redrawn since. After those come the notes that list its cut prices, whether `--precision` cuts them now or an earlier `redraw` did. Other notes are left out. What `--precision` loses is also listed on standard error.
+
+    Makola,2027-01-04,3,44,-3.5,-7.4,cedis,"over 3 weeks; Cut in fine.txt, Makola: 44.8 to 44, 44.9 to 44 (2 times)."
 
 ## Writing a plot
 A plot is a text file like the one drawn above. Its columns needn't line up, and a line that starts with `#` is a comment.
@@ -172,7 +174,7 @@ Two plots *clash* if they share a known date, and both have quotes from the same
 **A trend as CSV**
 - Proved: it's made from the same weeks as the table.
 - Only tested: that its rows and figures are the table's, that every line has the heading's eight cells, and that text is quoted and can't run as a formula.
-- Partly proved: that a doubt reaches its row's `remarks`. Each doubt that's found is proved to be filed under its market and week. Finding the doubts among a redrawn plot's notes, and printing them on the right rows, are only tested.
-- The notes on cut prices don't reach the CSV. Listing what `--precision` loses on standard error is only tested.
+- Partly proved: that a doubt or a cut reaches its row's `remarks`. Each one that's found is proved to be filed under its market and week, and every price that `--precision` cuts in that run is found. Finding doubts and cuts among a redrawn plot's notes, printing them on the right rows and in order, and giving other rows none, are only tested.
+- Only tested: listing what `--precision` loses on standard error.
 
 `redraw`, `compare` and `trend` are also tested from end to end against a simple model, and the built program is run on 200,000 quotes and on 10,400 plots.

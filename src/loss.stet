@@ -57,7 +57,8 @@ fn count_changed(markets: [Market], coarser: Precision) -> Int {
   markets.sum(market => market.prices.count(quote => not coarser.holds(quote)))
 }
 
-fn describe_market(source: Source, market: Market, coarser: Precision) -> List<Text> {
+// Returns the lines that list one market's changes.
+pub fn describe_market(source: Source, market: Market, coarser: Precision) -> List<Text> {
   claim lists_market(result, source, market, coarser)
 
   // A market that loses nothing isn't listed.
@@ -67,6 +68,51 @@ fn describe_market(source: Source, market: Market, coarser: Precision) -> List<T
     .entry_list()
     .map(change => wording(source, coarser, change.key, change.value))
   wrap(heading(source, market), changes)
+}
+
+// Returns the lines of changes that a redrawn plot has kept as notes about one of its markets. A
+// note outlives a market that's left out, so it only counts while one of its prices is still there.
+pub fn kept_about(source: Source, market: Market) -> List<Text> {
+  prices = Set.of(market.prices)
+  var kept = List<Text>(), latest_summary = ""
+  for note in source.quotes.notes {
+    if note.starts_with("Cutting ") and note.ends_with(".") { latest_summary = note }
+
+    // A file's name can have a colon, and a market's can't.
+    (place, some(changes)) = note.cut_last(':') else continue
+    remains = changes.split(',').filter_map(change => price_after(change, source.quotes.precision))
+    if remains.any(quote => prices.has(quote)) and names_market(place, latest_summary, market) {
+      kept.push(note)
+    }
+  }
+
+  kept
+}
+
+// Returns what's left at `precision` of the price in a change that `wording` wrote. It's none for
+// any other words, such as the range "40 to 45".
+fn price_after(change: Str, precision: Precision) -> Price? {
+  words = change.words().list()
+  if words is not [_, "to", _] | [_, "to", _, _, "times)"] { return none }
+  (from, to) = (try price.parse(words[0]), try price.parse(words[2]))
+  if to < from and precision.cut(to) == precision.cut(from) { precision.cut(to) } else { none }
+}
+
+// Whether `place`, from a `heading`, names this market. The file's name and the market's can both
+// have commas, so the summary above it says where the file's ends. Without one, any comma may.
+fn names_market(place: Str, summary_above: Str, market: Market) -> Bool {
+  pieces = place.split_text(", ")
+  readings = List.filled_by(pieces.size - 1, at => {
+    (pieces[..=at].join(", "), pieces[at + 1..].join(", "))
+  })
+
+  for (file, name) in readings {
+    if summary_above.starts_with(survey.tidy("Cutting {file} from steps of")) {
+      return market.is_named(name)
+    }
+  }
+
+  readings.any(((_, name)) => market.is_named(name))
 }
 
 // Puts a few changes on each line.

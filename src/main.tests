@@ -1081,7 +1081,8 @@ test "trend --csv has no line for a market with no quotes" with scenarios {
 test "trend --csv still tells what a coarser precision loses" with scenarios {
   with_tool(() => {
     input = "Date: 2026-12-08\nKey: 4 | 5 = 4.5\nNote: new scales\n4 | 0 5"
-    stdout = "{csv_heading}\nUnnamed,2026-12-07,2,4,,,,\n"
+    remark = "Cut in standard input, Unnamed: 4.5 to 4."
+    stdout = "{csv_heading}\nUnnamed,2026-12-07,2,4,,,,\"{remark}\"\n"
     stderr = """
       Cutting standard input from steps of 0.1 to steps of 1 changes 1 of its 2 prices.
       standard input, Unnamed: 4.5 to 4

@@ -2,6 +2,8 @@
 import csv
 import time { Date }
 import ./doubts
+import ./loss
+import ./price { Precision }
 import ./survey { Market, Source, Survey }
 import ./trend { Row }
 import ./weeks { Series }
@@ -9,14 +11,18 @@ import ./weeks { Series }
 // The cells of a line. The heading is one too, so no line has more or fewer.
 type Line = [Text; 8]
 
-// The notes of doubt for each market's `name_key` and week.
-type DoubtsByRow = Map<(Text, Date), List<Text>>
+// What a note is about, in the order of a row's remarks. A kept cut is from an earlier redraw.
+type Topic = doubt | kept_cut | new_cut
+type Note { topic: Topic, text: Text }
+
+// The notes for each market's `name_key` and week.
+type NotesByRow = Map<(Text, Date), List<Note>>
 
 const heading: Line = ["market", "week", "quotes", "median", "change", "percent", "unit", "remarks"]
 
 // `sources` are the plots that `markets` were sorted from, and `quotes` is their pool.
 pub fn write(markets: [Series], quotes: Survey, sources: [Source]) -> Text {
-  doubted = doubts_by_row(sources)
+  noted = notes_by_row(sources, quotes.precision)
   unit = text_cell(quotes.unit)
   var text = joined(heading)
   for row in trend.rows(markets, quotes) {
@@ -28,7 +34,7 @@ pub fn write(markets: [Series], quotes: Survey, sources: [Source]) -> Text {
       number_cell(row.change),
       number_cell(row.percent),
       unit,
-      text_cell(remarks(row, doubted)),
+      text_cell(remarks(row, noted)),
     ])
   }
 
@@ -49,37 +55,66 @@ fn number_cell(figure: Str) -> Text {
   if figure == trend.no_percent { "" } else { figure.trim_prefix("+").trim_suffix("%") }
 }
 
-// The file is sent on without the warnings, and has no notes beneath it, so doubts go here.
-fn remarks(row: Row, doubted: DoubtsByRow) -> Text {
-  notes = doubted.get((survey.name_key(row.market), row.monday)) else return row.span
-  if row.span.is_empty() { notes.join(" ") } else { "{row.span}; {notes.join(" ")}" }
+// The file is sent on without standard error, and has no notes beneath it, so they go here.
+fn remarks(row: Row, noted: NotesByRow) -> Text {
+  notes = noted.get((survey.name_key(row.market), row.monday)) else return row.span
+  sentences = notes.sorted_by(note => Int(note.topic)).map(note => note.sentence()).join(" ")
+  if row.span.is_empty() { sentences } else { "{row.span}; {sentences}" }
 }
 
-// Whether the doubts about a plot's market are listed for the row that has its quotes.
-spec fn lists_doubts(doubted: DoubtsByRow, source: Source, market: Market) -> Bool {
+fn Note.sentence(self) -> Text {
+  if @topic == :doubt { @text } else { "Cut in {@text}." }
+}
+
+// Returns the notes on one market of a plot, whose prices are to be cut to `precision`.
+fn notes_on(source: Source, market: Market, precision: Precision) -> List<Note> {
+  claim every text in doubts.about(source, market) { result.has(Note { topic: :doubt, text }) }
+  claim every text in loss.kept_about(source, market) {
+    result.has(Note { topic: :kept_cut, text })
+  }
+
+  // There's a new cut just when a price changes, and every change is listed.
+  claim result.any(note => note.topic == :new_cut)
+    == market.prices.any(quote => precision.cut(quote) != quote)
+  claim every text in loss.describe_market(source, market, precision) {
+    result.has(Note { topic: :new_cut, text })
+  }
+
+  doubts.about(source, market).map(text => Note { topic: :doubt, text })
+    + loss.kept_about(source, market).map(text => Note { topic: :kept_cut, text })
+    + loss.describe_market(source, market, precision).map(text => Note { topic: :new_cut, text })
+}
+
+// Whether the notes on a plot's market are listed for the row that has its quotes.
+spec fn lists_notes(
+  noted: NotesByRow,
+  source: Source,
+  market: Market,
+  precision: Precision,
+) -> Bool {
   if market.prices.size > 0 and source.quotes.dates.week() is some(monday) {
-    every note in doubts.about(source, market) {
-      doubted.get((survey.name_key(market.name), monday)) is some(notes) and notes.has(note)
+    every note in notes_on(source, market, precision) {
+      noted.get((survey.name_key(market.name), monday)) is some(notes) and notes.has(note)
     }
   }
 }
 
-fn doubts_by_row(sources: [Source]) -> DoubtsByRow {
+fn notes_by_row(sources: [Source], precision: Precision) -> NotesByRow {
   claim every source in sources {
-    every market in source.quotes.markets { lists_doubts(result, source, market) }
+    every market in source.quotes.markets { lists_notes(result, source, market, precision) }
   }
 
-  var doubted = DoubtsByRow()
+  var noted = NotesByRow()
   for source in sources {
     // A plot that isn't in one week has been refused by now, if it has quotes.
     monday = source.quotes.dates.week() else continue
     for market in source.quotes.markets {
-      notes = doubts.about(source, market)
+      notes = notes_on(source, market, precision)
       if market.prices.size > 0 and notes.size > 0 {
-        doubted.get_or_insert((survey.name_key(market.name), monday), []).append(notes)
+        noted.get_or_insert((survey.name_key(market.name), monday), []).append(notes)
       }
     }
   }
 
-  doubted
+  noted
 }

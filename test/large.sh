@@ -44,3 +44,17 @@ for plot in doubtful twice; do
   [ "$(grep '^Wa,' sheet | grep -o ' Wa: ' | wc -l)" -eq 50000 ]
   [ "$(grep -o ' is written after ' sheet | wc -l)" -eq 100000 ]
 done
+
+# 200,000 different prices are cut, by trend itself or by a redraw before it, and each is remarked on.
+awk 'BEGIN {
+  print "Date: 2026-12-08\nKey: 4 | 5 = 4.5\nHo | | Wa"
+  for (stem = 0; stem < 50000; stem++) printf "2 1 | %d | 3 7\n", stem
+}' > fine
+
+"$PROGRAM" redraw fine --precision 1 > coarse 2> losses
+for plot in fine coarse; do
+  timeout 30 "$PROGRAM" trend --csv $plot --precision 1 > $plot.csv 2> losses
+done
+cmp fine.csv coarse.csv
+[ "$(grep '^Wa,' fine.csv | grep -o 'Cut in fine, Wa: ' | wc -l)" -eq 25000 ]
+[ "$(grep -o ' to ' fine.csv | wc -l)" -eq 200000 ]
