@@ -1456,3 +1456,16 @@ test "a row lists each of its own cuts, and no other, however often its plots we
     }
   })
 }
+
+test "a summary line isn't counted as a quote" with scenarios {
+  with_tool(() => {
+    scenarios.write_file(
+      "summary.txt",
+      "Key: 4 | 5 = 45 cedis\n3 | 8\n4 | 0 2 5\n5 | 2\nHigh: 52\n",
+    )
+    error = "summary.txt:5: error: `High` is unclear: write `LO` or `HI` for a further quote, "
+      + "and `Note:` for a summary\n"
+    expect run_command("compare summary.txt") == CommandResult { exit_code: 1, stderr: error }
+    expect run_command("check summary.txt") == CommandResult { exit_code: 1, stdout: error }
+  })
+}
