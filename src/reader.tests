@@ -359,3 +359,44 @@ test "a bad date, or a second line of them, is an error" {
   expect findings_for("Date: 2026-12-08\nDate: 2026-12-09\n4 | 1")
     == ["p:2: error: this is a second date: give each plot its own file"]
 }
+
+fn in_mixed_case(word: Str, capitals: u8) -> Text {
+  List
+    .filled_by(word.size, at => {
+      letter = word[at..=at]
+      if (capitals >> at) & 1 == 1 { letter.upper_ascii() } else { letter.lower_ascii() }
+    })
+    .join("")
+}
+
+test "LO and HI are the only words that add a quote, and any other is an error on its line" (
+  capitals: u8,
+) {
+  word = each("lo hi low high lowest highest lows highs min max median total top".words().list())
+  (label, cedis) = (in_mixed_case(word, capitals), if word.starts_with("l") { 40 } else { 45 })
+  (row, line) = each(
+    ("4 | 0 5", "{label}: {cedis}"),
+    ("4 | 0 5", " {label} :{cedis}"),
+    ("4 | 0 5", "{label} | {cedis}"),
+    ("Ho | | Wa\n0 5 | 4 |", "{cedis} | {label} |"),
+  )
+  rows = "{row}\n{line}"
+  if word is "lo" | "hi" {
+    expect markets_in(rows)[0].prices == helpers.prices_of("40 {cedis} 45")
+  } else {
+    expect findings_for(rows) is [finding] and finding.starts_with("p:{rows.lines().size}: error: ")
+  }
+}
+
+test "Low or High gets the same advice, wherever it stands and whatever follows it" {
+  word = each("Low", "HIGH")
+  line = each("{word}: 45", "{word}: about 45", "{word}:", "{word} | 45", "45 | {word} |")
+  (rows, number) = each(("{line}\n4 | 5", 1), ("4 | 5\n{line}", 2), ("Ho | | Wa\n{line}", 2))
+  advice = "write `LO` or `HI` for a further quote, and `Note:` for a summary"
+  expect findings_for(rows) == ["p:{number}: error: `{word}` is unclear: {advice}"]
+}
+
+test "Low and High can still name a market, or be in a note" {
+  expect markets_in("Low | | High\n1 | 4 | 5\nNote: High: 45")
+    == [market_of("Low", "41"), market_of("High", "45")]
+}
