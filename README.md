@@ -102,7 +102,7 @@ A plot is a text file like the one drawn above. Its columns needn't line up, and
 - **Dates** are optional, and go on one line: `Date: 2026-12-08`, or several with commas between them. `unknown` may stand for a date, and no line means `unknown`.
 - **Rows** are `stem | leaves` or `leaves | stem | leaves`, lowest stem first. Each digit is one quote, with or without spaces, so `431 | 5 |` is 51, 53 and 54.
 - **Split rows** in halves are marked `4L 4H`, `4* 4.`, `4 4*` or `4- 4+`, and in fifths `4* 4t 4f 4s 4.`. Or just repeat each stem two or five times, and keep the empty rows.
-- **Extremes** are written in full, on rows with `LO` or `HI` for a stem. A plot of one market can also say `HI: 95, 120`.
+- **Extremes** are written in full, on rows with `LO` or `HI` for a stem. A plot of one market can also say `HI: 95, 120`. Each is a further quote, so put a summary in a `Note:`. `LO` and `HI` may be in any case, but `Low` and `High` are errors.
 
 A digit that its split row can't hold is an error, and so is a row out of order, or an extreme that lies among its market's other prices. A digit out of order in its row is a warning. If you write digits as they're quoted, add the line `Order: unsorted`. A stray digit that happens to fit where it landed can't be caught.
 

@@ -161,7 +161,7 @@ test "rows go upward, in one notation" {
 test "extremes join their own market's prices" {
   expect markets_in("2 | LO |\n1 | 4 | 5\n| hi | 120, 120 95")
     == [market_of("Left", "2 41"), market_of("Right", "45 95 120 120")]
-  expect markets_in("Low: 2\n| Ho\n4 | 5\nHI: 95, 120") == [market_of("Ho", "2 45 95 120")]
+  expect markets_in("Lo: 2\n| Ho\n4 | 5\nHI: 95, 120") == [market_of("Ho", "2 45 95 120")]
   expect markets_in("HI: 95") == [market_of("Unnamed", "95")]
 }
 
@@ -228,7 +228,7 @@ test "a short unmarked plot is read as halves if fifths fit no better" {
 }
 
 test "an extreme may equal the nearest price on the rows" {
-  expect markets_in("Low: 45\n4 | 5 8\nHigh: 48") == [market_of("Unnamed", "45 45 48 48")]
+  expect markets_in("LO: 45\n4 | 5 8\nHI: 48") == [market_of("Unnamed", "45 45 48 48")]
 }
 
 test "a plot that says it's sorted is checked for order" {
@@ -378,7 +378,7 @@ test "LO and HI are the only words that add a quote, and any other is an error o
     ("4 | 0 5", "{label}: {cedis}"),
     ("4 | 0 5", " {label} :{cedis}"),
     ("4 | 0 5", "{label} | {cedis}"),
-    ("Ho | | Wa\n0 5 | 4 |", "{cedis} | {label} |"),
+    ("Ho | | Wa\n5 0 | 4 |", "{cedis} | {label} |"),
   )
   rows = "{row}\n{line}"
   if word is "lo" | "hi" {

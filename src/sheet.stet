@@ -22,10 +22,16 @@ pub table End | label: Str {
   high        | "HI"
 }
 
-table end_named(word: Str) -> End? {
-  "lo" or "low"  => :low
-  "hi" or "high" => :high
-  else           => none
+// Refuses Low and High, since they may only repeat a price that's on the rows.
+fn end_named(word: Str) -> End? {
+  match word.lower_ascii() {
+    "lo" => :low
+    "hi" => :high
+    "low" | "high" => fail Mistake {
+      message: "`{word}` is unclear: write `LO` or `HI` for a further quote, and `Note:` for a summary",
+    }
+    else => none
+  }
 }
 
 // A line of prices that are written in full, apart from the rows. It has a list for each market.
@@ -89,8 +95,8 @@ fn Sheet.read_line(edit self, line: Int, text: Str) {
   }
 
   (before_colon, after_colon) = text.cut(':')
-  name = before_colon.trim().lower_ascii()
-  if after_colon is some(value) and Setting.from_name(name) is some(setting) {
+  name = before_colon.trim()
+  if after_colon is some(value) and Setting.from_name(name.lower_ascii()) is some(setting) {
     @read_setting(setting, value.trim())
   } else if after_colon is some(listed) and end_named(name) is some(end) {
     @extremes.push(Extremes { line, end, prices: [read_prices(listed)] })
@@ -130,6 +136,7 @@ fn Sheet.read_columns(edit self, line: Int, text: Str) {
   }
 
   center = cells.remove(cells.size - 2)
+  listed_at = end_named(center)
 
   if @names.is_empty() {
     @names = if cells.size == 1 { [survey.unnamed] } else { ["Left", "Right"] }
@@ -140,7 +147,7 @@ fn Sheet.read_columns(edit self, line: Int, text: Str) {
     fail Mistake { message: "every row of this plot needs {@names.size.with_noun("bar", "bars")}" }
   }
 
-  match end_named(center.lower_ascii()) {
+  match listed_at {
     some(end) => @extremes.push(Extremes { line, end, prices: cells.map(read_prices) })
     none => @read_row(line, center, cells)
   }
