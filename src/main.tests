@@ -1469,3 +1469,23 @@ test "a summary line isn't counted as a quote" with scenarios {
     expect run_command("check summary.txt") == CommandResult { exit_code: 1, stdout: error }
   })
 }
+
+test "rows that don't match the key aren't read as other prices" with scenarios {
+  (input, lines, bars) = each(
+    ("Key: 2 | 4 | 5 = 42 and 45\n 2 | 4\n51 | 5\n", [2, 3].list(), "2 bars"),
+    ("Key: 4 | 5 = 45\n4 | 025 | 3\n", [2].list(), "1 bar"),
+  )
+  error = "every row of this plot needs {bars}, like its key: make them match, or add a heading"
+  stderr = lines.map(line => "standard input:{line}: error: {error}\n").join("")
+  with_tool(() => {
+    expect run_command("prices -", input: input) == CommandResult { exit_code: 1, stderr }
+  })
+}
+
+test "a plot with a heading needn't match its key" with scenarios {
+  with_tool(() => {
+    input = "Key: 4 | 5 = 45\nMakola |    | Ho\n     2 |  4 | 1\n    51 |  5 |\n    95 | hi |\n"
+    stdout = "market,price\nMakola,42\nMakola,51\nMakola,55\nMakola,95\nHo,41\n"
+    expect run_command("prices -", input: input) == CommandResult { stdout }
+  })
+}
