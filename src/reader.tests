@@ -400,3 +400,34 @@ test "Low and High can still name a market, or be in a note" {
   expect markets_in("Low | | High\n1 | 4 | 5\nNote: High: 45")
     == [market_of("Low", "41"), market_of("High", "45")]
 }
+
+type Ruled { has_two_bars: Bool, is_extreme: Bool }
+type RuledRows = List<Ruled> where it.size <= 8
+
+test "a row is refused just when its bars differ from the heading's, or else the key's" (
+  rows: RuledRows,
+  key_place: u8,
+) {
+  key_line = each("Key: 4 | 5 = 45", "Key: 2 | 4 | 5 = 42 and 45")
+  top = each("", "|", "| |", "| Wa", "Stem | Leaf", "Ho | | Wa", "| | Wa")
+  is_heading = top.bytes.any(byte => byte.is_letter())
+  bars = if is_heading { top.count("|") } else { key_line.count("|") }
+
+  var lines: List<Text> = [top]
+  for stem, row in rows {
+    right = if row.is_extreme { "HI | 95" } else { "{stem} | 5" }
+    lines.push(if row.has_two_bars { "| {right}" } else { "{right}" })
+  }
+
+  lines.insert(Int(key_place) % (lines.size + 1), key_line)
+  needs = "every row of this plot needs {bars.with_noun("bar", "bars")}"
+  advice = if is_heading { "" } else { ", like its key: make them match, or add a heading" }
+  var expected = List<Text>()
+  for at, line in lines {
+    if line.has('|') and line != key_line and line.count("|") != bars {
+      expected.push("p:{at + 1}: error: {needs}{advice}")
+    }
+  }
+
+  expect findings_in(lines.join("\n")) == expected
+}
