@@ -22,6 +22,7 @@ None.
 ## Other rules
 - A price isn't negative, and has up to 11 digits and 6 decimals, so that all arithmetic is exact. A comma in a number is refused, since 1,250 has two readings.
 - Any line break ends a line of a plot or a list, including a word processor's soft break and a page break.
+- A heading is a plot's first line with a bar, if its center is empty or `Stem`, and it has some words. So `Stem | Leaf` frees the rows from matching the key, and a line of bare bars doesn't. Rows of `LO` and `HI` have to match like any others.
 - A misplaced digit is never moved for the user, since it could belong to either neighboring row.
 - A warning makes `check` exit with 1. The other commands print it and read the plot as it's written.
 - One side of a row gets one warning, and so one note, which names the first two digits that are out of order.

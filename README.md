@@ -100,7 +100,7 @@ A plot is a text file like the one drawn above. Its columns needn't line up, and
 
 - **The key** is required: `Key: 4 | 5 = 4.5 cedis`, or `Key: 2 | 4 | 5 means GH₵42 and GH₵45 per kg`. The words around the price are its unit. `Title:` and `Note:` lines are optional, and so is the heading that names the markets.
 - **Dates** are optional, and go on one line: `Date: 2026-12-08`, or several with commas between them. `unknown` may stand for a date, and no line means `unknown`.
-- **Rows** are `stem | leaves` or `leaves | stem | leaves`, lowest stem first. Each digit is one quote, with or without spaces, so `431 | 5 |` is 51, 53 and 54.
+- **Rows** are `stem | leaves` or `leaves | stem | leaves`, lowest stem first. Each digit is one quote, with or without spaces, so `431 | 5 |` is 51, 53 and 54. If a plot has no heading, each row needs as many bars as the key, or it's an error.
 - **Split rows** in halves are marked `4L 4H`, `4* 4.`, `4 4*` or `4- 4+`, and in fifths `4* 4t 4f 4s 4.`. Or just repeat each stem two or five times, and keep the empty rows.
 - **Extremes** are written in full, on rows with `LO` or `HI` for a stem. A plot of one market can also say `HI: 95, 120`. Each is a further quote, so put a summary in a `Note:`. `LO` and `HI` may be in any case, but `Low` and `High` are errors.
 
@@ -133,6 +133,7 @@ Some jobs are only tested, wherever they come up:
 **Reading a plot**
 - Proved: each digit beside a stem becomes one leaf, read outward on the left. Each market gets one price for each leaf and each extreme on its own side, and no others.
 - Proved: a leaf's price is its stem and digit, scaled so that the key's example is true.
+- Proved: if no heading was found, every row of leaves that's read has as many bars as the key. Finding the heading, counting the key's bars, and holding `LO` and `HI` rows to the same rule are only tested.
 - Proved: a plot is refused just when an error was found in it. When several plots are loaded, none is skipped.
 - Only tested: taking a file apart into its key, dates, heading, rows, cells and extremes, and reading the key and the dates. That a correct plot is accepted is tested on generated plots in every notation.
 

@@ -4,7 +4,11 @@ import ./price { Digit, Precision, Price }
 import ./survey
 import ./unit
 
-pub data Key { precision: Precision, unit: Text }
+pub data Key { precision: Precision, unit: Text, is_back_to_back: Bool = false }
+
+pub fn Key.bar_count(self) -> Int {
+  if @is_back_to_back { 2 } else { 1 }
+}
 
 // A price as a key words it, such as "GH₵4.50 per kg".
 type Meaning { price: Price, unit: Text }
@@ -15,9 +19,9 @@ const sentence_end = ascii_set(". ")
 const form = "a key looks like `4 | 5 = 4.5 cedis` or `2 | 4 | 5 = 4.2 and 4.5 cedis`"
 
 // Writes what follows "Key:". The two sides get different leaves, to show which is which.
-pub fn Key.write(self, stem: Size, is_back_to_back: Bool) -> Text {
+pub fn Key.write(self, stem: Size) -> Text {
   right = "{@example_price(stem, 5)} {@unit}"
-  if is_back_to_back {
+  if @is_back_to_back {
     "2 | {stem} | 5 = {@example_price(stem, 2)} and {right.trim_end()}"
   } else {
     "{stem} | 5 = {right.trim_end()}"
@@ -98,5 +102,5 @@ fn reconcile(left: Key, right: Key) -> Key {
 
   shared_unit = unit.fuller(left.unit, right.unit)
     else fail Mistake { message: "the key has two units, `{left.unit}` and `{right.unit}`" }
-  Key { precision: left.precision, unit: shared_unit }
+  Key { precision: left.precision, unit: shared_unit, is_back_to_back: true }
 }

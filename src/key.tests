@@ -4,6 +4,10 @@ fn key_of(precision: Str, words: Str = "") -> Key {
   Key { precision: precision_of(precision), unit: words }
 }
 
+fn two_sided(precision: Str, words: Str = "") -> Key {
+  Key { ..key_of(precision, words), is_back_to_back: true }
+}
+
 fn refusal(text: Str) -> Text {
   _ = read(text) catch e { return e.message }
   "accepted"
@@ -19,13 +23,13 @@ test "the example sets the precision, however many zeros it's written with" {
 
 test "the words around the price are its unit" {
   expect read("4 | 5 = GH₵4.50  per kg") == key_of("0.1", "GH₵ per kg")
-  expect read("2 | 4 | 5 = 42 and 45 cedis") == key_of("1", "cedis")
-  expect read("2 | 4 | 5 = GHS 42 and GHS 45 a tin") == key_of("1", "GHS a tin")
-  expect read("2 | 4 | 5 = 42 cedis a tin and 45") == key_of("1", "cedis a tin")
+  expect read("2 | 4 | 5 = 42 and 45 cedis") == two_sided("1", "cedis")
+  expect read("2 | 4 | 5 = GHS 42 and GHS 45 a tin") == two_sided("1", "GHS a tin")
+  expect read("2 | 4 | 5 = 42 cedis a tin and 45") == two_sided("1", "cedis a tin")
 }
 
 test "the left leaf of a back-to-back key follows the stem" {
-  expect read("2 | 4 | 5 = 4.2 and 4.5") == key_of("0.1")
+  expect read("2 | 4 | 5 = 4.2 and 4.5") == two_sided("0.1")
   expect refusal("2 | 4 | 5 = 2.4 and 4.5") == "stem 4 with leaf 2 can't mean 2.4"
 }
 
@@ -57,7 +61,10 @@ test "any key that's accepted is written so that it reads back the same" {
   pieces = ["", " ", ".", ". ", ",", "-", "=", "5", "GH₵", "Rs. ", " and ", " means ", "a tin"]
   around = "{each(pieces)}{each(pieces)}45{each(pieces)}"
   found = read(each("4 | 5 = {around}", "2 | 4 | 5 means 42 and {around}")) catch _ { return }
-  for is_back_to_back in [false, true] { expect read(found.write(4, is_back_to_back)) == found }
+  for is_back_to_back in [false, true] {
+    redrawn = Key { ..found, is_back_to_back }
+    expect read(redrawn.write(4)) == redrawn
+  }
 }
 
 test "two keys have the same unit just when they price the same measure" {

@@ -257,7 +257,8 @@ type Order = unsorted | sorted
 
 // Writes a plot as a collector might, with each digit added outward as it's quoted.
 fn Week.written(self, order: Order = :unsorted) -> Text {
-  var text = "Order: {order.name}\nKey: 1|1 = {if @in_tens { 110 } else { 11 }}\n"
+  eleven = if @in_tens { 110 } else { 11 }
+  var text = "Order: {order.name}\nKey: 1|1|1 = {eleven} and {eleven}\n"
   for stem in 0..=6 {
     var row = "|{stem}|"
     for steps in @left {

@@ -1,11 +1,14 @@
 import ./helpers { line_breaks, market_of, precision_of }
 
-// The key goes last, so that findings count lines from the first row.
-fn with_key(rows: Str) -> Text { "{rows}\nKey: 1 | 0 = 10" }
+const one_sided = "1 | 0 = 10"
+const two_sided = "2 | 1 | 0 = 12 and 10"
 
-fn markets_in(rows: Str) -> List<Market> {
+// The key goes last, so that findings count lines from the first row.
+fn with_key(rows: Str, example: Str = one_sided) -> Text { "{rows}\nKey: {example}" }
+
+fn markets_in(rows: Str, example: Str = one_sided) -> List<Market> {
   var findings = Findings()
-  found = read(with_key(rows), edit findings) else panic("the plot was refused")
+  found = read(with_key(rows, example), edit findings) else panic("the plot was refused")
   found.markets
 }
 
@@ -16,7 +19,9 @@ fn findings_in(text: Str) -> List<Text> {
   findings.describe("p")
 }
 
-fn findings_for(rows: Str) -> List<Text> { findings_in(with_key(rows)) }
+fn findings_for(rows: Str, example: Str = one_sided) -> List<Text> {
+  findings_in(with_key(rows, example))
+}
 
 test "a back-to-back plot is read with all that it says" {
   text = """
@@ -42,7 +47,7 @@ test "a back-to-back plot is read with all that it says" {
 
 test "markets needn't be named" {
   expect markets_in(each("", "Stem | Leaf\n") + "0 | 07") == [market_of("Unnamed", "0 7")]
-  expect markets_in("21 | 3 |") == [market_of("Left", "31 32"), market_of("Right", "")]
+  expect markets_in("21 | 3 |", two_sided) == [market_of("Left", "31 32"), market_of("Right", "")]
 }
 
 test "a word processor's spaces and line endings are accepted" {
@@ -78,14 +83,15 @@ test "any line of a plot can end with any kind of line break" {
 }
 
 test "no line is skipped in silence" {
-  expect findings_for("1 | 3 | 2\n4 | 5\n| | 6\n| 5 | 1 O\n6 7 8\n|||\n| 7 | \u{1b}") == [
-    "p:2: error: every row of this plot needs 2 bars",
-    "p:3: error: expected a stem, but found ``",
-    "p:4: error: leaves are single digits, but found `1 O`",
-    "p:5: error: expected a row such as `4 | 0 2 5`, or a line such as `Key: …`",
-    "p:6: error: a row has one bar, or two if it's back to back",
-    "p:7: error: this line has a control character in it",
-  ]
+  expect findings_for("1 | 3 | 2\n4 | 5\n| | 6\n| 5 | 1 O\n6 7 8\n|||\n| 7 | \u{1b}", two_sided)
+    == [
+      "p:2: error: every row of this plot needs 2 bars, like its key: make them match, or add a heading",
+      "p:3: error: expected a stem, but found ``",
+      "p:4: error: leaves are single digits, but found `1 O`",
+      "p:5: error: expected a row such as `4 | 0 2 5`, or a line such as `Key: …`",
+      "p:6: error: a row has one bar, or two if it's back to back",
+      "p:7: error: this line has a control character in it",
+    ]
 }
 
 test "a first row that lost its stem isn't taken for a heading" {
@@ -116,10 +122,11 @@ test "halves are read and checked in each notation" {
   (low, high) = each(("L", "H"), ("l", "h"), ("*", "."), ("", "*"), (" -", " +"), ("", ""))
   expect markets_in("3{high} | 9\n4{low} | 0 4\n4{high} | 5\n5{low} | 1")
     == [market_of("Unnamed", "39 40 44 45 51")]
-  expect findings_for("| 3{high} | 9\n5 0 | 4{low} | 0\n| 4{high} | 4 5\n| 5{low} | 1") == [
-    wrong_row(2, "5 on the left", "0 to 4 of stem 4"),
-    wrong_row(3, "4 on the right", "5 to 9 of stem 4"),
-  ]
+  expect findings_for("| 3{high} | 9\n5 0 | 4{low} | 0\n| 4{high} | 4 5\n| 5{low} | 1", two_sided)
+    == [
+      wrong_row(2, "5 on the left", "0 to 4 of stem 4"),
+      wrong_row(3, "4 on the right", "5 to 9 of stem 4"),
+    ]
 }
 
 test "in fifths, each digit is accepted on just one row" {
@@ -159,7 +166,7 @@ test "rows go upward, in one notation" {
 }
 
 test "extremes join their own market's prices" {
-  expect markets_in("2 | LO |\n1 | 4 | 5\n| hi | 120, 120 95")
+  expect markets_in("2 | LO |\n1 | 4 | 5\n| hi | 120, 120 95", two_sided)
     == [market_of("Left", "2 41"), market_of("Right", "45 95 120 120")]
   expect markets_in("Lo: 2\n| Ho\n4 | 5\nHI: 95, 120") == [market_of("Ho", "2 45 95 120")]
   expect markets_in("HI: 95") == [market_of("Unnamed", "95")]
@@ -177,18 +184,18 @@ test "an extreme is never guessed at" {
   expect findings_for("HI | 95.5")
     == ["p:1: error: HI price 95.5 is finer than the key's steps of 1"]
   expect findings_for("HI | 1,250") == ["p:1: error: `1,250` {price.refusal}"]
-  expect findings_for("1 | 4 | 5\nHI: 120")
+  expect findings_for("1 | 4 | 5\nHI: 120", two_sided)
     == ["p:2: error: put these on their market's side, as in `95 | HI |`"]
 }
 
 test "a leaf out of order gets a warning, unless the plot says that it's unsorted" {
   rows = "3 1 | 4 | 5 8 0\n1 2 | 5 | 1 1"
   advice = "one of them may belong on another row"
-  expect findings_for(rows) == [
+  expect findings_for(rows, two_sided) == [
     "p:1: warning: reading outward on the right, 0 comes after 8: {advice}",
     "p:2: warning: reading outward on the left, 1 comes after 2: {advice}",
   ]
-  expect markets_in(rows) == [
+  expect markets_in(rows, two_sided) == [
     Market {
       ..market_of("Left", "41 43 51 52"),
       doubts: [Doubt { line: 2, inner: price.read("52"), outer: price.read("51") }],
@@ -198,7 +205,7 @@ test "a leaf out of order gets a warning, unless the plot says that it's unsorte
       doubts: [Doubt { line: 1, inner: price.read("48"), outer: price.read("40") }],
     },
   ]
-  expect findings_for("{rows}\nOrder: unsorted") == []
+  expect findings_for("{rows}\nOrder: unsorted", two_sided) == []
   expect findings_for("Order: any") == ["p:1: error: the order is either `sorted` or `unsorted`"]
 }
 

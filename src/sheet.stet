@@ -43,7 +43,8 @@ pub data Sheet {
   key: Key? = none,
   is_sorted: Bool = true,  // whether the leaves are meant to grow away from the stem
   notes: List<Text> = [],
-  names: List<Text> = [],  // The first line with a bar decides whether there are one or two.
+  has_heading: Bool = false,
+  names: List<Text> = [],  // The heading decides whether there are one or two, or else the key.
   rows: List<Row> = [],
   extremes: List<Extremes> = [],
   settings_seen: List<Setting> = [],
@@ -54,26 +55,46 @@ pub spec fn Sheet.has_even_rows(self) -> Bool {
   @names.size <= 2 and every row in @rows { 1 <= row.leaves.size == @names.size }
 }
 
+// Whether the stems are in the column where a heading shows them, or else where the key does.
+spec fn Sheet.has_known_columns(self) -> Bool {
+  if not @has_heading and @key is some(found) {
+    every row in @rows { row.leaves.size == found.bar_count() }
+  }
+}
+
 // Whether the key has been read, if its line has been seen.
 spec fn Sheet.has_seen_key(self) -> Bool { @key is not none or not @settings_seen.has(:key) }
 
 // The lines of the form "Name: value".
 pub type Setting = title | date | key | order | note
 
+// A line with a bar, which is a heading, a row or a row of extremes.
+type Columns { line: Int, text: Text }
+
 // Reads every line that it can, and adds a finding for each of the others.
 pub fn read(text: Str, edit findings: Findings) -> Sheet {
-  claim result.names.size >= 1 and result.has_even_rows()
+  claim result.names.size >= 1 and result.has_even_rows() and result.has_known_columns()
   claim result.key is not none or findings.has_errors()
   claim findings.error_count() >= (old findings).error_count()
 
-  var sheet = Sheet {}
+  var sheet = Sheet {}, put_aside = List<Columns>()
   unified = survey.unify_line_breaks(text)
   for index, line in unified.lines() {
     invariant findings.error_count() >= (old findings).error_count()
     invariant sheet.has_seen_key() or findings.has_errors()
 
-    sheet.read_line(index + 1, survey.tidy(line)) catch mistake {
+    sheet.read_line(index + 1, survey.tidy(line), edit put_aside) catch mistake {
       findings.add_error(index + 1, mistake.message)
+    }
+  }
+
+  // The rows have to match the key, which may come after them.
+  for columns in put_aside {
+    invariant findings.error_count() >= (old findings).error_count()
+    invariant sheet.has_seen_key() or findings.has_errors()
+
+    sheet.read_columns(columns.line, columns.text) catch mistake {
+      findings.add_error(columns.line, mistake.message)
     }
   }
 
@@ -85,8 +106,8 @@ pub fn read(text: Str, edit findings: Findings) -> Sheet {
   sheet
 }
 
-fn Sheet.read_line(edit self, line: Int, text: Str) {
-  claim if (old self).has_even_rows() { @has_even_rows() }
+fn Sheet.read_line(edit self, line: Int, take text: Text, edit put_aside: List<Columns>) {
+  claim @names == old @names and @rows == old @rows
   claim if succeeds and (old self).has_seen_key() { @has_seen_key() }
 
   if text.is_empty() or text == gap or text.starts_with("#") { return }
@@ -101,7 +122,7 @@ fn Sheet.read_line(edit self, line: Int, text: Str) {
   } else if after_colon is some(listed) and end_named(name) is some(end) {
     @extremes.push(Extremes { line, end, prices: [read_prices(listed)] })
   } else if text.has('|') {
-    @read_columns(line, text)
+    put_aside.push(Columns { line, text })
   } else {
     fail Mistake { message: "expected a row such as `4 | 0 2 5`, or a line such as `Key: …`" }
   }
@@ -128,6 +149,7 @@ fn Sheet.read_setting(edit self, setting: Setting, value: Str) {
 
 fn Sheet.read_columns(edit self, line: Int, text: Str) {
   claim if (old self).has_even_rows() { @has_even_rows() }
+  claim if (old self).has_known_columns() { @has_known_columns() }
   claim @key == old @key and @settings_seen == old @settings_seen
 
   var cells = text.split('|').map(cell => cell.trim())
@@ -138,19 +160,30 @@ fn Sheet.read_columns(edit self, line: Int, text: Str) {
   center = cells.remove(cells.size - 2)
   listed_at = end_named(center)
 
-  if @names.is_empty() {
-    @names = if cells.size == 1 { [survey.unnamed] } else { ["Left", "Right"] }
-    if center.lower_ascii() is "" | "stem" { return @read_heading(center, cells) }
+  // Bare bars may stand at the top, but they don't show which column has the stems.
+  is_top = @names.is_empty() and center.lower_ascii() is "" | "stem"
+  if is_top and text.bytes.any(byte => byte is not '|' | ' ') { @has_heading = true }
+  if not @has_heading and @key is some(found) and cells.size != found.bar_count() {
+    fail Mistake {
+      message: "{needs_bars(found.bar_count())}, like its key: make them match, or add a heading",
+    }
   }
 
-  if cells.size != @names.size {
-    fail Mistake { message: "every row of this plot needs {@names.size.with_noun("bar", "bars")}" }
+  if @names.is_empty() {
+    @names = if cells.size == 1 { [survey.unnamed] } else { ["Left", "Right"] }
+    if is_top { return @read_heading(center, cells) }
   }
+
+  if cells.size != @names.size { fail Mistake { message: needs_bars(@names.size) } }
 
   match listed_at {
     some(end) => @extremes.push(Extremes { line, end, prices: cells.map(read_prices) })
     none => @read_row(line, center, cells)
   }
+}
+
+fn needs_bars(count: Int) -> Text {
+  "every row of this plot needs {count.with_noun("bar", "bars")}"
 }
 
 fn Sheet.read_heading(edit self, center: Str, cells: [Str]) {

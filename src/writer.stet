@@ -21,10 +21,9 @@ pub fn draw(quotes: Survey, plan: Layout) -> Text {
   var text = ""
   if not quotes.title.is_empty() { text += "Title: {quotes.title}\n" }
   if not quotes.dates.known.is_empty() { text += "Date: {quotes.dates}\n" }
-  example = Key { precision: quotes.precision, unit: quotes.unit }.write(
-    plan.rows[0].stem,
-    is_back_to_back: quotes.markets.size == 2,
-  )
+  is_back_to_back = quotes.markets.size == 2
+  example =
+    Key { precision: quotes.precision, unit: quotes.unit, is_back_to_back }.write(plan.rows[0].stem)
   text += "Key: {example}\n\n{align(body(quotes, plan))}{quotes.footnotes()}"
 
   if not reads_back(text, quotes) { panic("the plot that was drawn doesn't read back the same") }
