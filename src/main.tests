@@ -1490,3 +1490,12 @@ test "a plot with a heading needn't match its key" with scenarios {
     expect run_command("prices -", input: input) == CommandResult { stdout }
   })
 }
+
+test "a list with ditto marks is refused, and they swallow no quote" with scenarios {
+  with_tool(() => {
+    scenarios.write_file("ditto.csv", "Makola,45\n\",46\nHo,40\n\",41\n")
+    error = "error: a quotation mark isn't closed on this line"
+    expect run_command("draw ditto.csv")
+      == CommandResult { exit_code: 1, stderr: "ditto.csv:2: {error}\nditto.csv:4: {error}\n" }
+  })
+}
