@@ -66,3 +66,39 @@ test "a market's name can end in a digit, if the list shows where the price begi
   quotes = Survey { ..survey_of("1", []), markets: [market_of("Stall {number}", "{cedis}")] }
   expect listed(each(write(quotes), "Stall {number}, {cedis}")) == quotes
 }
+
+// The ways that a line of a list may be written, and what each is by itself.
+table Entry    | written: Str       | market: Str? | is_faulty: Bool {
+  plain        | "Ho,41"            | "Ho"         | false
+  bare_price   | "41"               | "Unnamed"    | false
+  quoted_name  | `"Wa, ""old""",41` | `Wa, "old"`  | false
+  quoted_cells | `"Ho","41"`        | "Ho"         | false
+  heading      | "market,price"     | none         | false
+  blank        | ""                 | none         | false
+  empty_cells  | ","                | none         | false
+  ditto        | `",41`             | none         | true
+  ditto_price  | `Ho,"`             | none         | true
+  opened_name  | `"Ho,41`           | none         | true
+  closed_name  | `Ho",41`           | none         | true
+  lone_mark    | `"`                | none         | true
+}
+
+test "each line is one quote, a heading, empty or an error, whatever its neighbors are" (
+  entries: List<Entry>,
+) {
+  line_break = each(line_breaks())
+  for lines in [entries, entries.filter(entry => not entry.is_faulty)] {
+    var findings = Findings(), faulty = List<Int>()
+    for at, entry in lines {
+      if entry.is_faulty { faulty.push(at + 1) }
+    }
+
+    text = lines.map(entry => entry.written).join(line_break)
+    found = read(text, Precision.ones(), edit findings)
+    expect findings.all.filter_map(finding => finding.line) == faulty
+    expect (found is none) == (faulty.size > 0)
+    quotes = found else continue
+    expect quotes.markets.flat_map(market => market.prices.map(_ => market.name[..])).sorted()
+      == lines.filter_map(entry => entry.market).sorted()
+  }
+}
