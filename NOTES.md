@@ -18,6 +18,7 @@ None.
 12. `trend --csv` has the same rows as the table, with the same figures.
 13. Every line of `trend --csv` has as many cells as the heading, whatever the names and units are.
 14. If a row of the CSV has a price that was cut, that row says so, however often the plot was redrawn.
+15. In a list that's accepted, each line but a heading or an empty one is exactly one quote.
 
 ## Other rules
 - A price isn't negative, and has up to 11 digits and 6 decimals, so that all arithmetic is exact. A comma in a number is refused, since 1,250 has two readings.
@@ -40,6 +41,7 @@ None.
 - The rows reach every price within 1.5 interquartile ranges of its market's quartiles, or within one stem if that's farther. Prices beyond the rows are listed as extremes.
 - More than ten empty rows in a run are drawn as `...`.
 - A list of prices has no key, so `draw` uses steps of 1, or finer ones if a price needs them. Final zeros don't count, so 4.50 takes steps of 0.1.
+- A line of a list that has only empty cells, such as `,`, counts as empty.
 - In a list, a comma between two digits only separates a market from its price under the heading `market,price`. Without that, `Stall 1,250` is refused, and `Stall 1, 250` is read.
 - `prices` puts a `'` before a market's name that a spreadsheet would run as a formula, and `draw` takes it off again.
 - A plot's dates may come in any order, and one that's repeated counts once. `unknown` may be in any case, like the plot's other words. The calendar begins on Monday 0001-01-01, so the year 0000 is an error.

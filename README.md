@@ -13,7 +13,7 @@ Build it with `stet build`, and copy tmp/main to a folder on your PATH as `stemp
 | `stemplot redraw PLOT...` | pools the plots, and draws them with a suitable number of rows |
 | `stemplot draw LIST` | draws a plot from lines of `market,price`, or just `price`. `--date 2026-12-08` dates it |
 
-If a market's name ends in a digit, begin a list with the heading `market,price`, since `Stall 1,250` has two readings.
+If a market's name ends in a digit, begin a list with the heading `market,price`, since `Stall 1,250` has two readings. A name may be in quotation marks, which have to close on the same line, so a ditto mark is an error.
 
 A file named `-` is standard input, and `stemplot COMMAND --help` lists the options. No file is ever changed. The exit code is 1 for a faulty plot or a refusal, 2 for a bad option or an unreadable file, and 3 if output was lost.
 
@@ -136,6 +136,10 @@ Some jobs are only tested, wherever they come up:
 - Proved: if no heading was found, every row of leaves that's read has as many bars as the key. Finding the heading, counting the key's bars, and holding `LO` and `HI` rows to the same rule are only tested.
 - Proved: a plot is refused just when an error was found in it. When several plots are loaded, none is skipped.
 - Only tested: taking a file apart into its key, dates, heading, rows, cells and extremes, and reading the key and the dates. That a correct plot is accepted is tested on generated plots in every notation.
+
+**Reading a list**
+- Proved: a list that's accepted gives as many quotes as it has lines, apart from headings and empty ones.
+- Only tested: finding the line breaks, telling which lines are headings or empty, reading each line's market and price, and that a correct list is accepted.
 
 **Misplaced digits**
 

@@ -18,16 +18,25 @@ pub fn write(quotes: Survey) -> Text {
   writer.take_text()
 }
 
+// Whether a line is neither a heading nor empty.
+spec fn needs_quote(line: Str) -> Bool {
+  not (split_line(line) returns row
+    and (row.map(cell => survey.tidy(cell)).all(cell => cell.is_empty())
+      or is_header(row.map(cell => survey.tidy(cell)))))
+}
+
 // A list has no key, so it gets the precision `coarsest`, or a finer one if a price needs it.
 pub fn read(text: Str, coarsest: Precision, edit findings: Findings) -> Survey? {
   // No price is taken from a list that has an error, and none is finer than the precision.
   claim if result is some(quotes) { not findings.has_errors() and quotes.is_exact() }
 
-  markets = read_markets(text, edit findings) catch e {
-    findings.add_error(e.line, e.kind.message().text())
-    return none
+  // Each line but a heading or an empty one is exactly one quote.
+  claim if result is some(quotes) {
+    quotes.size() == survey.unify_line_breaks(text).lines().count(line => needs_quote(line))
   }
 
+  unified = survey.unify_line_breaks(text)
+  markets = read_markets(unified.lines(), edit findings)
   if findings.has_errors() { return none }
   precision = Precision.all().last_where(candidate => {
     candidate.step <= coarsest.step
@@ -37,20 +46,31 @@ pub fn read(text: Str, coarsest: Precision, edit findings: Findings) -> Survey? 
   Survey { precision: precision else panic("the finest precision holds any price"), markets }
 }
 
-fn read_markets(text: Str, edit findings: Findings) -> List<Market> {
-  unified = survey.unify_line_breaks(text)
-  var markets = Map<Text, Market>(), lines = csv.reader(unified, ','), has_market_header = false
-  while lines.next() {
-    cells = lines.row.map(cell => survey.tidy(cell))
+fn read_markets(lines: [Str], edit findings: Findings) -> List<Market> {
+  claim findings.has_errors()
+    or result.sum(market => market.prices.size) == lines.count(line => needs_quote(line))
+
+  var markets = Map<Text, Market>(), has_market_header = false
+  for index, line in lines {
+    invariant findings.has_errors()
+      or markets.values().sum(market => market.prices.size)
+        == lines[..index].count(earlier => needs_quote(earlier))
+
+    row = split_line(line) catch mistake {
+      findings.add_error(index + 1, mistake.message)
+      continue
+    }
+
+    cells = row.map(cell => survey.tidy(cell))
     if cells.all(cell => cell.is_empty()) { continue }
     if is_header(cells) {
       has_market_header = cells.size == header.size
       continue
     }
 
-    if not has_market_header and may_split_a_number(lines.row) {
+    if not has_market_header and may_split_a_number(row) {
       findings.add_error(
-        lines.line,
+        index + 1,
         "`{cells.join(",")}` seems to have a comma in a number. "
           + "If `{cells[0]}` is a market, begin the list with the line `market,price`",
       )
@@ -58,7 +78,7 @@ fn read_markets(text: Str, edit findings: Findings) -> List<Market> {
     }
 
     (name, quote) = read_quote(cells) catch mistake {
-      findings.add_error(lines.line, mistake.message)
+      findings.add_error(index + 1, mistake.message)
       continue
     }
 
@@ -66,6 +86,19 @@ fn read_markets(text: Str, edit findings: Findings) -> List<Market> {
   }
 
   markets.values()
+}
+
+// The CSV reader gets one line at a time, since it would let a quoted cell run on into the next.
+fn split_line(line: Str) -> List<Text> {
+  rows = csv.rows(line, ',') catch e {
+    if e.kind == :unclosed_quote {
+      fail Mistake { message: "a quotation mark isn't closed on this line" }
+    }
+
+    fail Mistake { message: e.kind.message().text() }
+  }
+
+  rows.first() else []
 }
 
 fn is_header(cells: [Text]) -> Bool { header.ends_with(cells.map(cell => survey.name_key(cell))) }
