@@ -1499,3 +1499,20 @@ test "a list with ditto marks is refused, and they swallow no quote" with scenar
       == CommandResult { exit_code: 1, stderr: "ditto.csv:2: {error}\nditto.csv:4: {error}\n" }
   })
 }
+
+test "a market that's left out doesn't set the precision of a list" with scenarios {
+  with_tool(() => {
+    stdout = "Key: 4 | 5 = 45\n\n   | Makola\n4t | 2\n4f | 5\n4s |\n4. |\n5* | 1\n"
+    input = "Makola,42\nMakola,45\nMakola,51\nHo,40.25\n"
+    expect run_command("draw - -m Makola", input: input) == CommandResult { stdout }
+    expect run_command("draw - -m Makola --precision 1", input: input) == CommandResult { stdout }
+  })
+}
+
+test "a faulty line is an error even in a market that's left out" with scenarios {
+  with_tool(() => {
+    stderr = "standard input:2: error: `4O` {price.refusal}\n"
+    expect run_command("draw - -m Makola", input: "Makola,42\nHo,4O\n")
+      == CommandResult { exit_code: 1, stderr }
+  })
+}
