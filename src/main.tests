@@ -1516,3 +1516,40 @@ test "a faulty line is an error even in a market that's left out" with scenarios
       == CommandResult { exit_code: 1, stderr }
   })
 }
+
+// A line of a list, whose price is some hundreds, tens, ones, tenths or hundredths.
+type Listed { town: Town, count: Steps, places: Places }
+type Places = Int where 0 <= it <= 4
+
+fn Listed.written(self) -> Text {
+  ten_thousandths = @count * 10.pow(6 - @places)
+  "{@town.name}, {ten_thousandths / 10000}.{(ten_thousandths % 10000).zero_pad(4)}\n"
+}
+
+// Returns what's said of a loss, without the words that tell whether it counts the whole list.
+fn without_scope(output: Str) -> Text {
+  output.replace(" chosen from it.", ".").replace(" of the ", " of its ")
+}
+
+test "a list is drawn as it would be without the markets that are left out" (
+  lines: List<Listed>,
+  first: Town,
+  second: Town?,
+  spelling: Spelling,
+) with scenarios {
+  towns = [first, second else first].filter(town => lines.any(line => line.town == town))
+  if towns.is_empty() { return }
+  chosen = lines.filter(line => towns.has(line.town))
+  markets = towns.map(town => "-m {spelling.of(town)}").join(" ")
+
+  with_tool(() => {
+    for precision in ["", "--precision 0.1", "--precision 10"] {
+      command = "draw - {markets} {precision}"
+      drawn = run_command(command, input: lines.map(line => line.written()).join(""))
+      alone = run_command(command, input: chosen.map(line => line.written()).join(""))
+      expect drawn.exit_code == 0
+      expect without_scope(drawn.stdout) == alone.stdout
+      expect without_scope(drawn.stderr) == alone.stderr
+    }
+  })
+}
