@@ -19,6 +19,7 @@ None.
 13. Every line of `trend --csv` has as many cells as the heading, whatever the names and units are.
 14. If a row of the CSV has a price that was cut, that row says so, however often the plot was redrawn.
 15. In a list that's accepted, each line but a heading or an empty one is exactly one quote.
+16. A list's valid prices in markets that I left out never change the rows or key.
 
 ## Other rules
 - A price isn't negative, and has up to 11 digits and 6 decimals, so that all arithmetic is exact. A comma in a number is refused, since 1,250 has two readings.
@@ -40,7 +41,7 @@ None.
 - The suitable number of rows is twice the square root of the larger market's number of quotes, from 5 to 20. The split that comes nearest is used, and the one with fewer rows on a tie. Digits are never dropped to get nearer, but over 50 rows brings advice to try `--precision`.
 - The rows reach every price within 1.5 interquartile ranges of its market's quartiles, or within one stem if that's farther. Prices beyond the rows are listed as extremes.
 - More than ten empty rows in a run are drawn as `...`.
-- A list of prices has no key, so `draw` uses steps of 1, or finer ones if a price needs them. Final zeros don't count, so 4.50 takes steps of 0.1.
+- A list of prices has no key, so `draw` uses steps of 1, or those of `--precision`, or finer ones if a chosen price needs them. Final zeros don't count, so 4.50 takes steps of 0.1. Only then does `--precision` cut them, with a note that names those finer steps. A faulty line in any market is an error.
 - A line of a list that has only empty cells, such as `,`, counts as empty.
 - In a list, a comma between two digits only separates a market from its price under the heading `market,price`. Without that, `Stall 1,250` is refused, and `Stall 1, 250` is read.
 - `prices` puts a `'` before a market's name that a spreadsheet would run as a formula, and `draw` takes it off again.

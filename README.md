@@ -139,6 +139,8 @@ Some jobs are only tested, wherever they come up:
 
 **Reading a list**
 - Proved: a list that's accepted gives as many quotes as it has lines, apart from headings and empty ones.
+- Proved: its precision is the coarsest that holds every chosen price, up to steps of 1, or those of `--precision`. The other markets' prices play no part in that.
+- Only tested: that a market that's left out changes nothing else in the rows or key.
 - Only tested: finding the line breaks, telling which lines are headings or empty, reading each line's market and price, and that a correct list is accepted.
 
 **Misplaced digits**

@@ -168,13 +168,13 @@ fn load(
   Source { name, quotes: try quotes }
 }
 
-fn load_list(file: cli.FileOrDash, listing: Listing, precision: Precision?) -> Source {
-  coarsest = precision else Precision.ones()
+fn load_list(file: cli.FileOrDash, listing: Listing, options: Drawing) -> Source {
+  coarsest = options.precision else Precision.ones()
   var seen = Set<Origin>()
   var source = load(
     file,
     edit seen,
-    (text, edit findings) => price_list.read(text, coarsest, edit findings),
+    (text, edit findings) => price_list.read(text, coarsest, options.markets, edit findings),
   ) else fail Stop.refused
   source.quotes.unit = survey.tidy(listing.unit else "")
   source.quotes.dates = dates.union(listing.dates)
@@ -283,9 +283,7 @@ fn run(command: Command) {
     }
     :trend(files, options, reporting) => follow_weeks(load_all(files), options, reporting)
     :redraw(files, options) => draw_plot(load_all(files), options)
-    :draw(file, options, listing) => {
-      draw_plot([load_list(file, listing, options.precision)], options)
-    }
+    :draw(file, options, listing) => draw_plot([load_list(file, listing, options)], options)
   }
 }
 

@@ -25,10 +25,26 @@ spec fn needs_quote(line: Str) -> Bool {
       or is_header(row.map(cell => survey.tidy(cell)))))
 }
 
-// A list has no key, so it gets the precision `coarsest`, or a finer one if a price needs it.
-pub fn read(text: Str, coarsest: Precision, edit findings: Findings) -> Survey? {
-  // No price is taken from a list that has an error, and none is finer than the precision.
-  claim if result is some(quotes) { not findings.has_errors() and quotes.is_exact() }
+// Whether a precision holds every price in the named markets. No names means every market.
+spec fn holds_chosen(precision: Precision, markets: [Market], names: [Text]) -> Bool {
+  every market in markets {
+    if names.size == 0 or any name in names { market.is_named(name) } {
+      every quote in market.prices { precision.holds(quote) }
+    }
+  }
+}
+
+// A list has no key, so it gets the precision `coarsest`, or a finer one if a price in the markets
+// `names` needs it. The other markets' prices may be finer still, so the caller has to drop them.
+pub fn read(text: Str, coarsest: Precision, names: [Text], edit findings: Findings) -> Survey? {
+  // No price is taken from a list that has an error, and no chosen one is finer than the precision.
+  claim if result is some(quotes) {
+    not findings.has_errors() and holds_chosen(quotes.precision, quotes.markets, names)
+  }
+
+  claim if result is some(quotes) {
+    quotes.precision == fit_precision(quotes.markets, names, coarsest)
+  }
 
   // Each line but a heading or an empty one is exactly one quote.
   claim if result is some(quotes) {
@@ -38,12 +54,25 @@ pub fn read(text: Str, coarsest: Precision, edit findings: Findings) -> Survey? 
   unified = survey.unify_line_breaks(text)
   markets = read_markets(unified.lines(), edit findings)
   if findings.has_errors() { return none }
-  precision = Precision.all().last_where(candidate => {
-    candidate.step <= coarsest.step
-      and markets.all(market => market.prices.all(quote => candidate.holds(quote)))
+  Survey { precision: fit_precision(markets, names, coarsest), markets }
+}
+
+fn fit_precision(markets: [Market], names: [Text], coarsest: Precision) -> Precision {
+  claim result.step <= coarsest.step and holds_chosen(result, markets, names)
+
+  // Only a chosen price can make it finer than `coarsest`.
+  claim every other in Precision.all() {
+    if result.step < other.step <= coarsest.step { not holds_chosen(other, markets, names) }
+  }
+
+  fitting = Precision.all().filter(candidate => {
+    candidate.step <= coarsest.step and markets.all(market => {
+      is_left_out = not names.is_empty() and not market.is_among(names)
+      is_left_out or market.prices.all(quote => candidate.holds(quote))
+    })
   })
 
-  Survey { precision: precision else panic("the finest precision holds any price"), markets }
+  fitting.max_by(candidate => candidate.step) else panic("the finest precision holds any price")
 }
 
 fn read_markets(lines: [Str], edit findings: Findings) -> List<Market> {

@@ -2,7 +2,7 @@ import ./helpers { line_breaks, market_of, precision_of, survey_of }
 
 fn listed(text: Str, coarsest: Str = "1") -> Survey {
   var findings = Findings()
-  read(text, precision_of(coarsest), edit findings) else panic("the list was refused")
+  read(text, precision_of(coarsest), [], edit findings) else panic("the list was refused")
 }
 
 test "quotes are gathered by market" {
@@ -35,13 +35,13 @@ test "a name survives being listed, and isn't a formula there" {
 
 test "every faulty line is reported" {
   var findings = Findings()
-  expect read("4,50\nHo,1,250\nHo,free\nHo,4\n\"", Precision.ones(), edit findings) is none
+  expect read("4,50\nHo,1,250\nHo,free\nHo,4\n\"", Precision.ones(), [], edit findings) is none
   expect findings.all.filter_map(finding => finding.line) == [1, 2, 3, 5]
 }
 
 fn findings_in(text: Str) -> List<Text> {
   var findings = Findings()
-  _ = read(text, Precision.ones(), edit findings)
+  _ = read(text, Precision.ones(), [], edit findings)
   findings.describe("list")
 }
 
@@ -94,7 +94,7 @@ test "each line is one quote, a heading, empty or an error, whatever its neighbo
     }
 
     text = lines.map(entry => entry.written).join(line_break)
-    found = read(text, Precision.ones(), edit findings)
+    found = read(text, Precision.ones(), [], edit findings)
     expect findings.all.filter_map(finding => finding.line) == faulty
     expect (found is none) == (faulty.size > 0)
     quotes = found else continue
