@@ -37,8 +37,9 @@ None.
 - The line on what `--market` leaves out gives the missing names as they were first typed, and the others in the plot's order, even if they have no quotes. It's printed even if the plots then can't be combined or drawn, but not if one of them has an error, or if a name is in none of them.
 - A note of lost detail counts "the 3 prices chosen from it" if `--market` leaves out any of the file's quotes, and otherwise "its 3 prices". Leaving out a market with no quotes doesn't change it.
 - Giving the same file twice to `compare`, `redraw` or `trend` is refused, whether by a name, a link or `- < file`. A copy, or a plot that comes through a pipe, counts as another plot, and only its dates can give it away. Plots with no prices at all are refused too.
-- A redrawn plot keeps its plots' titles and notes, so an earlier doubt or loss of detail stays on record, even if `--market` now leaves out the market that it names. A title that several of them share is kept once.
-- The suitable number of rows is twice the square root of the larger market's number of quotes, from 5 to 20. The split that comes nearest is used, and the one with fewer rows on a tie. Digits are never dropped to get nearer, but over 50 rows brings advice to try `--precision`.
+- A redrawn plot keeps its plots' notes, so an earlier doubt or loss of detail stays on record, even if `--market` now leaves out the market that it names.
+- A redrawn plot's title is its plots' titles in order, joined with `; `. One that's exactly the same as an earlier one, case and all, is dropped. A title that was joined before counts as one whole title, so its parts can be repeated.
+- The suitable number of rows is twice the square root of the larger market's number of quotes, rounded down, from 5 to 20. The split that comes nearest is used, and the one with fewer rows on a tie. For that, every row from the lowest to the highest counts, including empty ones that are drawn as `...`, and `LO` and `HI` don't. Digits are never dropped to get nearer, but over 50 rows brings advice to try `--precision`.
 - The rows reach every price within 1.5 interquartile ranges of its market's quartiles, or within one stem if that's farther. Prices beyond the rows are listed as extremes.
 - More than ten empty rows in a run are drawn as `...`.
 - A list of prices has no key, so `draw` uses steps of 1, or those of `--precision`, or finer ones if a chosen price needs them. Final zeros don't count, so 4.50 takes steps of 0.1. Only then does `--precision` cut them, with a note that names those finer steps. A faulty line in any market is an error.

@@ -98,3 +98,6 @@ Each of these passes without a word. The numbers go on from the review above.
 10. **Should `High: 52` count as a quote?** Beneath rows that hold 38, 40, 42, 45 and 52, it may be meant as a summary. It's read as a second 52, so the median goes from 42 to 43.5, and `check` finds no mistake. NOTES.md lets an extreme equal a price on the rows, but README.md only names `LO` and `HI`, and not `Low` and `High`.
 11. **Should rows with two bars need a back-to-back key?** This is question 5 the other way round. Under `Key: 4 | 5 = 45`, the row `4 | 025 | 3` ends with a count of its leaves. It's read as 254 and 253 in two markets, and not as 40, 42 and 45.
 12. **Should a key with a second scale be refused?** Under `Key: 4 | 5 = 45 cedis at Ho and 4.5 cedis at Makola`, all that follows 45 is taken as the unit. Makola's 4.2 is read as 42, and `check` finds no mistake.
+
+## 2027-01-08, what the owner decided
+The ticket "Five misleading answers, worst first" mended the second review's bugs 1 and 2, and settled questions 1, 5, 10 and 11. The other findings stay as they are, and README.md's limits name them.
