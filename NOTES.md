@@ -1,7 +1,7 @@
 # Notes
 
 ## Open questions
-None.
+- Should `redraw --market` drop the notes on a market that it leaves out? It keeps them, so if that market is then collected again, the CSV can't always tell that an old cut isn't about the new quotes. A row with no cut price should get no remark, but rule 14 matters more. So for now it gets one if a new quote equals a price that the note lists.
 
 ## Rules that must always hold
 1. Each digit beside a stem is one quote, worth what the key says. Digits on the left are read outward from the center.
