@@ -287,9 +287,8 @@ test "redrawn weeks hold the prices that a simple model expects" (first: Week, s
 
   lines = quotes.sorted().map(((market, cedis)) => "{market},{cedis}\n")
   with_tool(() => {
-    scenarios.write_file("first", first.written())
-    scenarios.write_file("second", second.written())
-    drawn = run_command("redraw first second --precision {step}")
+    files = write_plots([first.written(), second.written()])
+    drawn = run_command("redraw {files} --precision {step}")
     if quotes.is_empty() {
       expect drawn.exit_code == 1 and drawn.stdout == ""
     } else {
@@ -359,18 +358,14 @@ test "chosen markets keep their own prices, whichever plots and sides they're on
   }
 
   with_tool(() => {
-    var arguments = towns.map(town => "-m {town.name}").join(" ")
-    for at, visit in visits {
-      scenarios.write_file("visit{at}", visit.written())
-      arguments += " visit{at}"
-    }
-
+    files = write_plots(visits.map(visit => visit.written()))
+    var arguments = "{towns.map(town => "-m {town.name}").join(" ")} {files}"
     is_missing = towns.any(town => not visits.any(visit => visit.has(town)))
     if is_mixed or is_missing or table_rows.is_empty() {
       for command in ["redraw", "compare"] {
         unasked = run_command("{command} {arguments}")
         expect unasked.exit_code == 1 and unasked.stdout == ""
-        expect unasked.stderr.contains("\nCutting visit") == (is_mixed and not is_missing)
+        expect unasked.stderr.contains("\nCutting plot") == (is_mixed and not is_missing)
       }
     }
 
@@ -494,15 +489,14 @@ fn Choice.is_in(self, visits: [Visit]) -> Bool {
   @towns.all(own => visits.any(visit => visit.has(own.0)))
 }
 
-// Writes the plots as visit0, visit1 and so on, and returns the arguments that choose from them.
-fn Choice.set_up(self, visits: [Visit]) -> Text {
-  var arguments = @towns.map(((town, spelling)) => "-m {spelling.of(town)}")
-  for at, visit in visits {
-    scenarios.write_file("visit{at}", visit.written())
-    arguments.push("visit{at}")
-  }
+fn Choice.options(self) -> Text {
+  @towns.map(((town, spelling)) => "-m {spelling.of(town)}").join(" ")
+}
 
-  arguments.join(" ")
+// Writes the files plot0, plot1 and so on, and returns their names as arguments.
+fn write_plots(texts: [Text]) -> Text {
+  for at, text in texts { scenarios.write_file("plot{at}", text) }
+  List.filled_by(texts.size, at => "plot{at}").join(" ")
 }
 
 fn Visit.sides(self) -> List<(Town, List<Steps>)> { [(@left, @week.left), (@right, @week.right)] }
@@ -537,12 +531,13 @@ test "each doubt about a chosen market is noted, and no other, however often it'
   choice: Choice,
 ) with scenarios {
   var doubts = List<Text>()
-  for at, visit in visits { doubts += visit.doubts("visit{at}", choice) }
+  for at, visit in visits { doubts += visit.doubts("plot{at}", choice) }
   towns = Town.all.filter(town => choice.has(town) and visits.any(visit => visit.has(town)))
   if not choice.is_in(visits) or towns.all(town => cedis_at(town, visits, 1).is_empty()) { return }
 
   with_tool(() => {
-    arguments = "{choice.set_up(visits)} --precision 10"
+    files = write_plots(visits.map(visit => visit.written()))
+    arguments = "{choice.options()} {files} --precision 10"
     notes = notes_in(run_command("compare {arguments}").stdout)
     expect notes == doubts + notes.filter(note => not note.contains("is written after"))
     if towns.size > 2 { return }
@@ -632,13 +627,14 @@ test "no market is passed over in silence while its plot lacks a chosen one, eve
 ) with scenarios {
   var expected = List<Text>()
   for at, visit in visits {
-    if choice.is_in(visits) and visit.omission("visit{at}", choice) is some(line) {
+    if choice.is_in(visits) and visit.omission("plot{at}", choice) is some(line) {
       expected.push(line)
     }
   }
 
   with_tool(() => {
-    arguments = choice.set_up(visits) + if is_cut { " --precision 10" } else { "" }
+    files = write_plots(visits.map(visit => visit.written()))
+    arguments = "{choice.options()} {files}" + if is_cut { " --precision 10" } else { "" }
     for command in ["compare", "redraw"] {
       run = run_command("{command} {arguments}")
       expect run.stderr.lines().filter(line => line.contains("Left out")).join("\n")
@@ -717,13 +713,13 @@ test "whatever is said of a file's number of prices is true, in a note or a refu
   if not choice.is_in(visits) { return }
   var expected = List<Text>()
   for at, visit in visits {
-    if visit.loss_summary("visit{at}", choice) is some(line) { expected.push(line) }
+    if visit.loss_summary("plot{at}", choice) is some(line) { expected.push(line) }
   }
 
   used = visits.filter(visit => choice.has(visit.left) or choice.has(visit.right))
   has_prices = Town.all.any(town => choice.has(town) and not cedis_at(town, used, 1).is_empty())
   with_tool(() => {
-    arguments = choice.set_up(visits)
+    arguments = "{choice.options()} {write_plots(visits.map(visit => visit.written()))}"
     compared = run_command("compare {arguments} --precision 10")
     expect summaries_in(compared.stderr) == expected
     if has_prices { expect summaries_in(compared.stdout) == expected }
@@ -1137,6 +1133,11 @@ fn date_after(count: Int) -> Text {
 type Trip { visit: Visit, days: List<DayCount?> } where days.size <= 3
 type Trips = List<Trip> where 1 <= it.size <= 4
 
+fn Trip.written(self) -> Text {
+  words = @days.map(day => day.map(count => date_after(count)) else "unknown")
+  @visit.written() + if words.is_empty() { "" } else { "Date: {words.join(",")}" }
+}
+
 fn Trip.known(self) -> List<DayCount> { @days.filter_map(day => day) }
 
 fn Trip.is_vague(self) -> Bool { @days.is_empty() or @days.has(none) }
@@ -1144,18 +1145,6 @@ fn Trip.is_vague(self) -> Bool { @days.is_empty() or @days.has(none) }
 // The chosen towns that it has quotes from.
 fn Trip.towns(self, choice: Choice) -> List<Town> {
   @visit.sides().filter(side => choice.has(side.0) and side.1.size > 0).map(side => side.0)
-}
-
-// Writes the plots as visit0, visit1 and so on, and returns the arguments that choose from them.
-fn set_up_trips(trips: [Trip], choice: Choice) -> Text {
-  arguments = choice.set_up(trips.map(trip => trip.visit))
-  for at, trip in trips {
-    words = trip.days.map(day => day.map(count => date_after(count)) else "unknown")
-    line = if words.is_empty() { "" } else { "Date: {words.join(",")}" }
-    scenarios.write_file("visit{at}", trip.visit.written() + line)
-  }
-
-  arguments
 }
 
 // Returns every refusal that would name a true clash, in lower case.
@@ -1166,7 +1155,7 @@ fn clashes(trips: [Trip], choice: Choice) -> List<Text> {
       (a, b) = (trips[earlier], trips[later])
       for town in a.towns(choice).filter(town => b.towns(choice).has(town)) {
         for day in a.known().filter(day => b.known().has(day)) {
-          lines.push(doubled("visit{earlier} and visit{later}", town.name, date_after(day)).stderr)
+          lines.push(doubled("plot{earlier} and plot{later}", town.name, date_after(day)).stderr)
         }
       }
     }
@@ -1181,13 +1170,13 @@ fn last_line(text: Str) -> Text { "{text.lines().last() else ""}\n".lower_ascii(
 fn week_refusal(trips: [Trip], choice: Choice) -> Text? {
   for at, trip in trips {
     if trip.towns(choice).size > 0 and trip.is_vague() {
-      return "stemplot: visit{at} has prices with no date\n"
+      return "stemplot: plot{at} has prices with no date\n"
     }
   }
 
   for at, trip in trips {
     if trip.towns(choice).size > 0 and trip.known().any(day => day / 7 != trip.known()[0] / 7) {
-      return "stemplot: visit{at} covers more than one week\n"
+      return "stemplot: plot{at} covers more than one week\n"
     }
   }
 
@@ -1264,8 +1253,8 @@ fn cells_by_hand(row: Str, trips: [Trip], step: Int) -> List<Text> {
   var doubts = List<Text>(), cuts = List<Text>()
   for at, trip in trips {
     if trip.known().any(day => date_after(day / 7 * 7) == words[1]) {
-      doubts += trip.visit.doubts("visit{at}", Choice { towns: [(town, :lower)] })
-      cuts += trip.visit.cuts("visit{at}", town, 1, step)
+      doubts += trip.visit.doubts("plot{at}", Choice { towns: [(town, :lower)] })
+      cuts += trip.visit.cuts("plot{at}", town, 1, step)
     }
   }
 
@@ -1288,7 +1277,8 @@ fn check_trend(trips: [Trip], choice: Choice) {
   if refusals.is_empty() and week_refusal(trips, choice) is some(line) { refusals.push(line) }
 
   with_tool(() => {
-    arguments = "{set_up_trips(trips, choice)} --precision {step}"
+    files = write_plots(trips.map(trip => trip.written()))
+    arguments = "{choice.options()} {files} --precision {step}"
     followed = run_command("trend {arguments}")
     listed = run_command("trend {arguments} --csv")
     expect listed.exit_code == followed.exit_code and listed.stderr == followed.stderr
@@ -1339,7 +1329,8 @@ test "a known day never counts twice, however often its quotes are redrawn" (
     Set.of(givers.flat_map(trip => trip.known())).keys().sorted().map(day => date_after(day))
   if not words.is_empty() and givers.any(trip => trip.is_vague()) { words.push("unknown") }
   with_tool(() => {
-    once = run_command("redraw {set_up_trips(trips, choice)} --precision 10")
+    files = write_plots(trips.map(trip => trip.written()))
+    once = run_command("redraw {choice.options()} {files} --precision 10")
     if not clashes(trips, choice).is_empty() {
       expect once.exit_code == 1 and clashes(trips, choice).has(last_line(once.stderr))
       return
@@ -1352,10 +1343,10 @@ test "a known day never counts twice, however often its quotes are redrawn" (
     for at, trip in trips {
       if trip.towns(choice).is_empty() or trip.known().is_empty() { continue }
       for command in ["compare", "redraw", "trend"] {
-        again = run_command("{command} - visit{at} --precision 10", input: twice)
+        again = run_command("{command} - plot{at} --precision 10", input: twice)
         expect again.exit_code == 1 and again.stdout == ""
         expect last_line(again.stderr)
-          .starts_with("stemplot: standard input and visit{at} both have ")
+          .starts_with("stemplot: standard input and plot{at} both have ")
       }
     }
   })
@@ -1429,18 +1420,17 @@ test "a row lists each of its own cuts, and no other, however often its plots we
   if plots.is_empty() { return }
 
   with_tool(() => {
-    var arguments = "--precision {step}"
+    var texts = List<Text>()
     for at, plot in plots {
       var text = "{plot.visit.written()}Date: {date_after(7 * plot.week + at)}"
       for _ in 0..plot.redraws {
         text = run_command("redraw - --precision 10", input: text).stdout
       }
 
-      scenarios.write_file("visit{at}", text)
-      arguments += " visit{at}"
+      texts.push(text)
     }
 
-    listed = run_command("trend --csv {arguments}")
+    listed = run_command("trend --csv --precision {step} {write_plots(texts)}")
     expect listed.exit_code == 0
     for cells in csv.rows(listed.stdout.lower_ascii(), ',')[1..] {
       town = Town.from_name(cells[0]) else panic("a row begins with its town")
@@ -1448,7 +1438,7 @@ test "a row lists each of its own cuts, and no other, however often its plots we
       for at, plot in plots {
         if date_after(7 * plot.week) != cells[1] { continue }
         if plot.redraws > 0 { kept += plot.visit.cuts("standard input", town, 1, 10) }
-        fresh += plot.visit.cuts("visit{at}", town, if plot.redraws > 0 { 10 } else { 1 }, step)
+        fresh += plot.visit.cuts("plot{at}", town, if plot.redraws > 0 { 10 } else { 1 }, step)
       }
 
       // The table has each plot's own notes first, and ends with what's cut now.
