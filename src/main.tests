@@ -252,11 +252,11 @@ test "plots in cedis/kg are combined, however they write the cedi" with scenario
 }
 
 type Steps = Int where 0 <= it <= 60
-type Week { left: List<Steps>, right: List<Steps>, in_tens: Bool }
+type Quoted { left: List<Steps>, right: List<Steps>, in_tens: Bool }
 type Order = unsorted | sorted
 
 // Writes a plot as a collector might, with each digit added outward as it's quoted.
-fn Week.written(self, order: Order = :unsorted) -> Text {
+fn Quoted.written(self, order: Order = :unsorted) -> Text {
   eleven = if @in_tens { 110 } else { 11 }
   var text = "Order: {order.name}\nKey: 1|1|1 = {eleven} and {eleven}\n"
   for stem in 0..=6 {
@@ -275,14 +275,14 @@ fn Week.written(self, order: Order = :unsorted) -> Text {
   text
 }
 
-test "redrawn weeks hold the prices that a simple model expects" (first: Week, second: Week)
+test "redrawn weeks hold the prices that a simple model expects" (first: Quoted, second: Quoted)
     with scenarios {
   step = if first.in_tens or second.in_tens { 10 } else { 1 }
   var quotes = List<(Str, Int)>()
-  for plot in [first, second] {
-    worth = if plot.in_tens { 10 } else { 1 }
-    for steps in plot.left { quotes.push(("Left", steps * worth / step * step)) }
-    for steps in plot.right { quotes.push(("Right", steps * worth / step * step)) }
+  for quoted in [first, second] {
+    worth = if quoted.in_tens { 10 } else { 1 }
+    for steps in quoted.left { quotes.push(("Left", steps * worth / step * step)) }
+    for steps in quoted.right { quotes.push(("Right", steps * worth / step * step)) }
   }
 
   lines = quotes.sorted().map(((market, cedis)) => "{market},{cedis}\n")
@@ -303,29 +303,29 @@ type Town = ho | wa | yeji
 type Spelling = lower | upper
 
 // A week's plot whose two markets are any two of the towns.
-type Visit { week: Week, left: Town, right: Town, spelling: Spelling, order: Order }
+type Plot { quoted: Quoted, left: Town, right: Town, spelling: Spelling, order: Order }
   where left != right
 
-type Visits = List<Visit> where 1 <= it.size <= 3
+type Plots = List<Plot> where 1 <= it.size <= 3
 
 fn Spelling.of(self, town: Town) -> Text {
   if self == :upper { town.name.upper_ascii() } else { town.name }
 }
 
 // The rows begin on line 4.
-fn Visit.written(self) -> Text {
-  "{@spelling.of(@left)} | | {@spelling.of(@right)}\n{@week.written(@order)}"
+fn Plot.written(self) -> Text {
+  "{@spelling.of(@left)} | | {@spelling.of(@right)}\n{@quoted.written(@order)}"
 }
 
-fn Visit.has(self, town: Town) -> Bool { @left == town or @right == town }
+fn Plot.has(self, town: Town) -> Bool { @left == town or @right == town }
 
 // Returns a town's prices in order, cut to `step`.
-fn cedis_at(town: Town, visits: [Visit], step: Int) -> List<Int> {
+fn cedis_at(town: Town, plots: [Plot], step: Int) -> List<Int> {
   var prices = List<Int>()
-  for visit in visits {
-    if not visit.has(town) { continue }
-    worth = if visit.week.in_tens { 10 } else { 1 }
-    for steps in if visit.left == town { visit.week.left } else { visit.week.right } {
+  for plot in plots {
+    if not plot.has(town) { continue }
+    worth = if plot.quoted.in_tens { 10 } else { 1 }
+    for steps in if plot.left == town { plot.quoted.left } else { plot.quoted.right } {
       prices.push(steps * worth / step * step)
     }
   }
@@ -340,14 +340,14 @@ fn table_row(town: Town, prices: [Int]) -> Text {
 }
 
 test "chosen markets keep their own prices, whichever plots and sides they're on" (
-  visits: Visits,
+  plots: Plots,
   first: Town,
   second: Town?,
 ) with scenarios {
   var towns = [first].list()
   if second is some(town) { _ = towns.push_unique(town) }
-  used = visits.filter(visit => towns.any(town => visit.has(town)))
-  is_mixed = used.any(visit => visit.week.in_tens) and used.any(visit => not visit.week.in_tens)
+  used = plots.filter(plot => towns.any(town => plot.has(town)))
+  is_mixed = used.any(plot => plot.quoted.in_tens) and used.any(plot => not plot.quoted.in_tens)
   step = if is_mixed { 10 } else { 1 }
 
   var listed = "market,price\n", table_rows = List<Text>()
@@ -358,9 +358,9 @@ test "chosen markets keep their own prices, whichever plots and sides they're on
   }
 
   with_tool(() => {
-    files = write_plots(visits.map(visit => visit.written()))
+    files = write_plots(plots.map(plot => plot.written()))
     var arguments = "{towns.map(town => "-m {town.name}").join(" ")} {files}"
-    is_missing = towns.any(town => not visits.any(visit => visit.has(town)))
+    is_missing = towns.any(town => not plots.any(plot => plot.has(town)))
     if is_mixed or is_missing or table_rows.is_empty() {
       for command in ["redraw", "compare"] {
         unasked = run_command("{command} {arguments}")
@@ -485,8 +485,8 @@ type Choice { towns: List<(Town, Spelling)> } where towns.size <= 4
 
 fn Choice.has(self, town: Town) -> Bool { @towns.is_empty() or @towns.any(own => own.0 == town) }
 
-fn Choice.is_in(self, visits: [Visit]) -> Bool {
-  @towns.all(own => visits.any(visit => visit.has(own.0)))
+fn Choice.is_in(self, plots: [Plot]) -> Bool {
+  @towns.all(own => plots.any(plot => plot.has(own.0)))
 }
 
 fn Choice.options(self) -> Text {
@@ -499,12 +499,14 @@ fn write_plots(texts: [Text]) -> Text {
   List.filled_by(texts.size, at => "plot{at}").join(" ")
 }
 
-fn Visit.sides(self) -> List<(Town, List<Steps>)> { [(@left, @week.left), (@right, @week.right)] }
+fn Plot.sides(self) -> List<(Town, List<Steps>)> {
+  [(@left, @quoted.left), (@right, @quoted.right)]
+}
 
 // Returns a note for each chosen side of a row where a price is written after a higher one.
-fn Visit.doubts(self, file: Str, choice: Choice) -> List<Text> {
+fn Plot.doubts(self, file: Str, choice: Choice) -> List<Text> {
   if @order == :unsorted { return [] }
-  worth = if @week.in_tens { 10 } else { 1 }
+  worth = if @quoted.in_tens { 10 } else { 1 }
   var notes = List<Text>()
   for stem in 0..=6 {
     for (town, quotes) in @sides() {
@@ -527,16 +529,16 @@ fn notes_in(output: Str) -> List<Text> {
 }
 
 test "each doubt about a chosen market is noted, and no other, however often it's redrawn" (
-  visits: Visits,
+  plots: Plots,
   choice: Choice,
 ) with scenarios {
   var doubts = List<Text>()
-  for at, visit in visits { doubts += visit.doubts("plot{at}", choice) }
-  towns = Town.all.filter(town => choice.has(town) and visits.any(visit => visit.has(town)))
-  if not choice.is_in(visits) or towns.all(town => cedis_at(town, visits, 1).is_empty()) { return }
+  for at, plot in plots { doubts += plot.doubts("plot{at}", choice) }
+  towns = Town.all.filter(town => choice.has(town) and plots.any(plot => plot.has(town)))
+  if not choice.is_in(plots) or towns.all(town => cedis_at(town, plots, 1).is_empty()) { return }
 
   with_tool(() => {
-    files = write_plots(visits.map(visit => visit.written()))
+    files = write_plots(plots.map(plot => plot.written()))
     arguments = "{choice.options()} {files} --precision 10"
     notes = notes_in(run_command("compare {arguments}").stdout)
     expect notes == doubts + notes.filter(note => not note.contains("is written after"))
@@ -608,7 +610,7 @@ test "only a plot that both lacks a chosen market and has another is named" with
 }
 
 // Returns the line that a plot gets if it lacks a chosen market, and has one that's left out.
-fn Visit.omission(self, file: Str, choice: Choice) -> Text? {
+fn Plot.omission(self, file: Str, choice: Choice) -> Text? {
   var seen = List<Town>(), missing = List<Text>()
   for (town, spelling) in choice.towns {
     if not @has(town) and not seen.has(town) { missing.push(spelling.of(town)) }
@@ -621,19 +623,19 @@ fn Visit.omission(self, file: Str, choice: Choice) -> Text? {
 }
 
 test "no market is passed over in silence while its plot lacks a chosen one, even in a refusal" (
-  visits: Visits,
+  plots: Plots,
   choice: Choice,
   is_cut: Bool,
 ) with scenarios {
   var expected = List<Text>()
-  for at, visit in visits {
-    if choice.is_in(visits) and visit.omission("plot{at}", choice) is some(line) {
+  for at, plot in plots {
+    if choice.is_in(plots) and plot.omission("plot{at}", choice) is some(line) {
       expected.push(line)
     }
   }
 
   with_tool(() => {
-    files = write_plots(visits.map(visit => visit.written()))
+    files = write_plots(plots.map(plot => plot.written()))
     arguments = "{choice.options()} {files}" + if is_cut { " --precision 10" } else { "" }
     for command in ["compare", "redraw"] {
       run = run_command("{command} {arguments}")
@@ -690,12 +692,12 @@ test "draw says so too, but only if a quote is left out" with scenarios {
 }
 
 // Returns the sentence that counts what steps of 10 would cost a plot, if it's used and is finer.
-fn Visit.loss_summary(self, file: Str, choice: Choice) -> Text? {
+fn Plot.loss_summary(self, file: Str, choice: Choice) -> Text? {
   sides = @sides().filter(side => choice.has(side.0))
-  if sides.is_empty() or @week.in_tens { return none }
+  if sides.is_empty() or @quoted.in_tens { return none }
   chosen = sides.flat_map(side => side.1)
   prices = if chosen.size == 1 { "1 price" } else { "{chosen.size} prices" }
-  is_whole_file = chosen.size == @week.left.size + @week.right.size
+  is_whole_file = chosen.size == @quoted.left.size + @quoted.right.size
   counted = if is_whole_file { "its {prices}" } else { "the {prices} chosen from it" }
   changed = chosen.count(steps => steps % 10 != 0)
   "Cutting {file} from steps of 1 to steps of 10 changes {changed} of {counted}."
@@ -707,23 +709,23 @@ fn summaries_in(output: Str) -> List<Text> {
 }
 
 test "whatever is said of a file's number of prices is true, in a note or a refusal" (
-  visits: Visits,
+  plots: Plots,
   choice: Choice,
 ) with scenarios {
-  if not choice.is_in(visits) { return }
+  if not choice.is_in(plots) { return }
   var expected = List<Text>()
-  for at, visit in visits {
-    if visit.loss_summary("plot{at}", choice) is some(line) { expected.push(line) }
+  for at, plot in plots {
+    if plot.loss_summary("plot{at}", choice) is some(line) { expected.push(line) }
   }
 
-  used = visits.filter(visit => choice.has(visit.left) or choice.has(visit.right))
+  used = plots.filter(plot => choice.has(plot.left) or choice.has(plot.right))
   has_prices = Town.all.any(town => choice.has(town) and not cedis_at(town, used, 1).is_empty())
   with_tool(() => {
-    arguments = "{choice.options()} {write_plots(visits.map(visit => visit.written()))}"
+    arguments = "{choice.options()} {write_plots(plots.map(plot => plot.written()))}"
     compared = run_command("compare {arguments} --precision 10")
     expect summaries_in(compared.stderr) == expected
     if has_prices { expect summaries_in(compared.stdout) == expected }
-    if used.any(visit => visit.week.in_tens) {
+    if used.any(plot => plot.quoted.in_tens) {
       expect summaries_in(run_command("redraw {arguments}").stderr) == expected
     }
   })
@@ -1130,12 +1132,12 @@ fn date_after(count: Int) -> Text {
 }
 
 // A plot with its line of dates, where none stands for `unknown`. With no dates it has no line.
-type Trip { visit: Visit, days: List<DayCount?> } where days.size <= 3
+type Trip { plot: Plot, days: List<DayCount?> } where days.size <= 3
 type Trips = List<Trip> where 1 <= it.size <= 4
 
 fn Trip.written(self) -> Text {
   words = @days.map(day => day.map(count => date_after(count)) else "unknown")
-  @visit.written() + if words.is_empty() { "" } else { "Date: {words.join(",")}" }
+  @plot.written() + if words.is_empty() { "" } else { "Date: {words.join(",")}" }
 }
 
 fn Trip.known(self) -> List<DayCount> { @days.filter_map(day => day) }
@@ -1144,7 +1146,7 @@ fn Trip.is_vague(self) -> Bool { @days.is_empty() or @days.has(none) }
 
 // The chosen towns that it has quotes from.
 fn Trip.towns(self, choice: Choice) -> List<Town> {
-  @visit.sides().filter(side => choice.has(side.0) and side.1.size > 0).map(side => side.0)
+  @plot.sides().filter(side => choice.has(side.0) and side.1.size > 0).map(side => side.0)
 }
 
 // Returns every refusal that would name a true clash, in lower case.
@@ -1199,7 +1201,7 @@ fn percent_between(from: Int, to: Int) -> Text {
 fn trend_by_hand(trips: [Trip], choice: Choice, step: Int) -> List<Text> {
   var towns = choice.towns.map(own => own.0)
   if towns.is_empty() {
-    towns = trips.flat_map(trip => trip.visit.sides().map(side => side.0))
+    towns = trips.flat_map(trip => trip.plot.sides().map(side => side.0))
   }
 
   var rows = List<Text>(), sentences = List<Text>(), empty = List<Text>()
@@ -1207,7 +1209,7 @@ fn trend_by_hand(trips: [Trip], choice: Choice, step: Int) -> List<Text> {
     var history = List<(Int, Int)>()  // each week's number, and twice its median
     for number in 0..4 {
       in_week = trips.filter(trip => trip.known().any(day => day / 7 == number))
-      prices = cedis_at(town, in_week.map(trip => trip.visit), step)
+      prices = cedis_at(town, in_week.map(trip => trip.plot), step)
       if prices.is_empty() { continue }
       twice = prices[(prices.size - 1) / 2] + prices[prices.size / 2]
       var row = "{town.name} {date_after(7 * number)} {prices.size} {halved(twice)}"
@@ -1236,7 +1238,7 @@ fn trend_by_hand(trips: [Trip], choice: Choice, step: Int) -> List<Text> {
 }
 
 // Returns the remarks, in lower case, for cutting a town's prices from steps of `from` to `to`.
-fn Visit.cuts(self, file: Str, town: Town, from: Int, to: Int) -> List<Text> {
+fn Plot.cuts(self, file: Str, town: Town, from: Int, to: Int) -> List<Text> {
   changed = cedis_at(town, [self], from).filter(cedis => cedis % to != 0)
   changes = Set.of(changed).keys().map(cedis => {
     times = changed.count(other => other == cedis)
@@ -1253,8 +1255,8 @@ fn cells_by_hand(row: Str, trips: [Trip], step: Int) -> List<Text> {
   var doubts = List<Text>(), cuts = List<Text>()
   for at, trip in trips {
     if trip.known().any(day => date_after(day / 7 * 7) == words[1]) {
-      doubts += trip.visit.doubts("plot{at}", Choice { towns: [(town, :lower)] })
-      cuts += trip.visit.cuts("plot{at}", town, 1, step)
+      doubts += trip.plot.doubts("plot{at}", Choice { towns: [(town, :lower)] })
+      cuts += trip.plot.cuts("plot{at}", town, 1, step)
     }
   }
 
@@ -1270,9 +1272,9 @@ fn cells_by_hand(row: Str, trips: [Trip], step: Int) -> List<Text> {
 }
 
 fn check_trend(trips: [Trip], choice: Choice) {
-  if not choice.is_in(trips.map(trip => trip.visit)) { return }
+  if not choice.is_in(trips.map(trip => trip.plot)) { return }
   if trips.all(trip => trip.towns(choice).is_empty()) { return }
-  step = if trips.any(trip => trip.visit.week.in_tens) { 10 } else { 1 }
+  step = if trips.any(trip => trip.plot.quoted.in_tens) { 10 } else { 1 }
   var refusals = clashes(trips, choice)
   if refusals.is_empty() and week_refusal(trips, choice) is some(line) { refusals.push(line) }
 
@@ -1308,22 +1310,22 @@ test "trend agrees with a simple model, whatever the plots' dates" (trips: Trips
   check_trend(trips, choice)
 }
 
-type Diary = List<(Visit, DayCount)> where 1 <= it.size <= 6
+type Diary = List<(Plot, DayCount)> where 1 <= it.size <= 6
 
 // Most of the plots above are refused, and these seldom are.
 test "trend agrees with a simple model on plots of one day each" (diary: Diary, choice: Choice)
     with scenarios {
-  check_trend(diary.map(((visit, day)) => Trip { visit, days: [some(day)] }), choice)
+  check_trend(diary.map(((plot, day)) => Trip { plot, days: [some(day)] }), choice)
 }
 
 test "a known day never counts twice, however often its quotes are redrawn" (
   trips: Trips,
   choice: Choice,
 ) with scenarios {
-  visits = trips.map(trip => trip.visit)
+  plots = trips.map(trip => trip.plot)
   givers = trips.filter(trip => not trip.towns(choice).is_empty())
-  towns = Town.all.filter(town => choice.has(town) and visits.any(visit => visit.has(town)))
-  if not choice.is_in(visits) or givers.is_empty() or towns.size > 2 { return }
+  towns = Town.all.filter(town => choice.has(town) and plots.any(plot => plot.has(town)))
+  if not choice.is_in(plots) or givers.is_empty() or towns.size > 2 { return }
 
   var words =
     Set.of(givers.flat_map(trip => trip.known())).keys().sorted().map(day => date_after(day))
@@ -1406,7 +1408,7 @@ test "trend --csv remarks on a cut from an earlier redraw, after the doubts" wit
 }
 
 // A plot that may be redrawn before trend gets it. The first redraw cuts it to steps of 10.
-type Handled { visit: Visit, week: Fortnight, redraws: Redraws }
+type Handled { plot: Plot, week: Fortnight, redraws: Redraws }
 type Fortnight = Int where 0 <= it <= 1
 type Redraws = Int where 0 <= it <= 3
 type Pile = List<Handled> where 1 <= it.size <= 3
@@ -1416,14 +1418,14 @@ test "a row lists each of its own cuts, and no other, however often its plots we
   is_cut_further: Bool,
 ) with scenarios {
   step = if is_cut_further { 100 } else { 10 }
-  plots = pile.filter(plot => plot.visit.sides().any(side => side.1.size > 0))
-  if plots.is_empty() { return }
+  used = pile.filter(handled => handled.plot.sides().any(side => side.1.size > 0))
+  if used.is_empty() { return }
 
   with_tool(() => {
     var texts = List<Text>()
-    for at, plot in plots {
-      var text = "{plot.visit.written()}Date: {date_after(7 * plot.week + at)}"
-      for _ in 0..plot.redraws {
+    for at, handled in used {
+      var text = "{handled.plot.written()}Date: {date_after(7 * handled.week + at)}"
+      for _ in 0..handled.redraws {
         text = run_command("redraw - --precision 10", input: text).stdout
       }
 
@@ -1435,10 +1437,10 @@ test "a row lists each of its own cuts, and no other, however often its plots we
     for cells in csv.rows(listed.stdout.lower_ascii(), ',')[1..] {
       town = Town.from_name(cells[0]) else panic("a row begins with its town")
       var kept = List<Text>(), fresh = List<Text>()
-      for at, plot in plots {
-        if date_after(7 * plot.week) != cells[1] { continue }
-        if plot.redraws > 0 { kept += plot.visit.cuts("standard input", town, 1, 10) }
-        fresh += plot.visit.cuts("plot{at}", town, if plot.redraws > 0 { 10 } else { 1 }, step)
+      for at, handled in used {
+        if date_after(7 * handled.week) != cells[1] { continue }
+        if handled.redraws > 0 { kept += handled.plot.cuts("standard input", town, 1, 10) }
+        fresh += handled.plot.cuts("plot{at}", town, if handled.redraws > 0 { 10 } else { 1 }, step)
       }
 
       // The table has each plot's own notes first, and ends with what's cut now.
