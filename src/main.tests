@@ -1,6 +1,10 @@
 // These tests run the real main on a simulated machine.
 import csv
 import server/scenarios { CommandResult, run_command, start_command }
+import ./models/model {
+  Choice, Diary, Listed, Pile, Plots, Quoted, Spelling, Town, Trip, Trips, advice, cedis_at,
+  cells_by_hand, clashes, date_after, table_row, trend_by_hand, week_refusal,
+}
 
 const week = """
   Key: 2 | 4 | 5 = 42 and 45 cedis
@@ -251,30 +255,6 @@ test "plots in cedis/kg are combined, however they write the cedi" with scenario
   })
 }
 
-type Steps = Int where 0 <= it <= 60
-type Quoted { left: List<Steps>, right: List<Steps>, in_tens: Bool }
-type Order = unsorted | sorted
-
-// Writes a plot as a collector might, with each digit added outward as it's quoted.
-fn Quoted.written(self, order: Order = :unsorted) -> Text {
-  eleven = if @in_tens { 110 } else { 11 }
-  var text = "Order: {order.name}\nKey: 1|1|1 = {eleven} and {eleven}\n"
-  for stem in 0..=6 {
-    var row = "|{stem}|"
-    for steps in @left {
-      if steps / 10 == stem { row = "{steps % 10}{row}" }
-    }
-
-    for steps in @right {
-      if steps / 10 == stem { row = "{row}{steps % 10}" }
-    }
-
-    text += "{row}\n"
-  }
-
-  text
-}
-
 test "redrawn weeks hold the prices that a simple model expects" (first: Quoted, second: Quoted)
     with scenarios {
   step = if first.in_tens or second.in_tens { 10 } else { 1 }
@@ -297,46 +277,6 @@ test "redrawn weeks hold the prices that a simple model expects" (first: Quoted,
         == CommandResult { stdout: "market,price\n{lines.join("")}" }
     }
   })
-}
-
-type Town = ho | wa | yeji
-type Spelling = lower | upper
-
-// A week's plot whose two markets are any two of the towns.
-type Plot { quoted: Quoted, left: Town, right: Town, spelling: Spelling, order: Order }
-  where left != right
-
-type Plots = List<Plot> where 1 <= it.size <= 3
-
-fn Spelling.of(self, town: Town) -> Text {
-  if self == :upper { town.name.upper_ascii() } else { town.name }
-}
-
-// The rows begin on line 4.
-fn Plot.written(self) -> Text {
-  "{@spelling.of(@left)} | | {@spelling.of(@right)}\n{@quoted.written(@order)}"
-}
-
-fn Plot.has(self, town: Town) -> Bool { @left == town or @right == town }
-
-// Returns a town's prices in order, cut to `step`.
-fn cedis_at(town: Town, plots: [Plot], step: Int) -> List<Int> {
-  var prices = List<Int>()
-  for plot in plots {
-    if not plot.has(town) { continue }
-    worth = if plot.quoted.in_tens { 10 } else { 1 }
-    for steps in if plot.left == town { plot.quoted.left } else { plot.quoted.right } {
-      prices.push(steps * worth / step * step)
-    }
-  }
-
-  prices.sorted()
-}
-
-fn table_row(town: Town, prices: [Int]) -> Text {
-  doubled = prices[(prices.size - 1) / 2] + prices[prices.size / 2]
-  median = "{doubled / 2}" + if doubled % 2 == 1 { ".5" } else { "" }
-  "{town.name} {prices.size} {prices[0]} {median} {prices[prices.size - 1]}"
 }
 
 test "chosen markets keep their own prices, whichever plots and sides they're on" (
@@ -393,8 +333,6 @@ const doubtful_week = """
   2 8 5 | 4 | 0 7 3 9 1
   1 0 | 5 | 2 0
   """
-
-const advice = "one of them may belong on another row"
 
 test "a warning becomes a note, which redraw keeps and check passes" with scenarios {
   with_tool(() => {
@@ -480,48 +418,10 @@ test "a doubt keeps its plot's decimals, whatever its file is called" with scena
   })
 }
 
-// The markets that are named with --market. None means all of them.
-type Choice { towns: List<(Town, Spelling)> } where towns.size <= 4
-
-fn Choice.has(self, town: Town) -> Bool { @towns.is_empty() or @towns.any(own => own.0 == town) }
-
-fn Choice.is_in(self, plots: [Plot]) -> Bool {
-  @towns.all(own => plots.any(plot => plot.has(own.0)))
-}
-
-fn Choice.options(self) -> Text {
-  @towns.map(((town, spelling)) => "-m {spelling.of(town)}").join(" ")
-}
-
 // Writes the files plot0, plot1 and so on, and returns their names as arguments.
 fn write_plots(texts: [Text]) -> Text {
   for at, text in texts { scenarios.write_file("plot{at}", text) }
   List.filled_by(texts.size, at => "plot{at}").join(" ")
-}
-
-fn Plot.sides(self) -> List<(Town, List<Steps>)> {
-  [(@left, @quoted.left), (@right, @quoted.right)]
-}
-
-// Returns a note for each chosen side of a row where a price is written after a higher one.
-fn Plot.doubts(self, file: Str, choice: Choice) -> List<Text> {
-  if @order == :unsorted { return [] }
-  worth = if @quoted.in_tens { 10 } else { 1 }
-  var notes = List<Text>()
-  for stem in 0..=6 {
-    for (town, quotes) in @sides() {
-      if not choice.has(town) { continue }
-      row = quotes.filter(steps => steps / 10 == stem).map(steps => steps * worth)
-      for at in 1..row.size {
-        if row[at] >= row[at - 1] { continue }
-        place = "{file}:{4 + stem}, {@spelling.of(town)}"
-        notes.push("Note: {place}: {row[at]} is written after {row[at - 1]}, so {advice}.")
-        break
-      }
-    }
-  }
-
-  notes
 }
 
 fn notes_in(output: Str) -> List<Text> {
@@ -609,19 +509,6 @@ test "only a plot that both lacks a chosen market and has another is named" with
   })
 }
 
-// Returns the line that a plot gets if it lacks a chosen market, and has one that's left out.
-fn Plot.omission(self, file: Str, choice: Choice) -> Text? {
-  var seen = List<Town>(), missing = List<Text>()
-  for (town, spelling) in choice.towns {
-    if not @has(town) and not seen.has(town) { missing.push(spelling.of(town)) }
-    seen.push(town)
-  }
-
-  left_out = [@left, @right].filter(town => not choice.has(town)).map(town => @spelling.of(town))
-  if missing.is_empty() or left_out.is_empty() { return none }
-  "stemplot: {file} has no {missing.join(" or ")}. Left out: {left_out.join(", ")}"
-}
-
 test "no market is passed over in silence while its plot lacks a chosen one, even in a refusal" (
   plots: Plots,
   choice: Choice,
@@ -689,18 +576,6 @@ test "draw says so too, but only if a quote is left out" with scenarios {
     expect notes_in(drawn.stdout)[0]
       == "Note: Cutting standard input from steps of 0.1 to steps of 1 changes {ending}"
   })
-}
-
-// Returns the sentence that counts what steps of 10 would cost a plot, if it's used and is finer.
-fn Plot.loss_summary(self, file: Str, choice: Choice) -> Text? {
-  sides = @sides().filter(side => choice.has(side.0))
-  if sides.is_empty() or @quoted.in_tens { return none }
-  chosen = sides.flat_map(side => side.1)
-  prices = if chosen.size == 1 { "1 price" } else { "{chosen.size} prices" }
-  is_whole_file = chosen.size == @quoted.left.size + @quoted.right.size
-  counted = if is_whole_file { "its {prices}" } else { "the {prices} chosen from it" }
-  changed = chosen.count(steps => steps % 10 != 0)
-  "Cutting {file} from steps of 1 to steps of 10 changes {changed} of {counted}."
 }
 
 fn summaries_in(output: Str) -> List<Text> {
@@ -1124,152 +999,7 @@ test "only trend takes --csv" with scenarios {
   })
 }
 
-// Days are counted from Monday 2026-12-21, so that four weeks cross a year's end.
-type DayCount = Int where 0 <= it <= 27
-
-fn date_after(count: Int) -> Text {
-  if count <= 10 { "2026-12-{21 + count}" } else { "2027-01-{(count - 10).zero_pad(2)}" }
-}
-
-// A plot with its line of dates, where none stands for `unknown`. With no dates it has no line.
-type Trip { plot: Plot, days: List<DayCount?> } where days.size <= 3
-type Trips = List<Trip> where 1 <= it.size <= 4
-
-fn Trip.written(self) -> Text {
-  words = @days.map(day => day.map(count => date_after(count)) else "unknown")
-  @plot.written() + if words.is_empty() { "" } else { "Date: {words.join(",")}" }
-}
-
-fn Trip.known(self) -> List<DayCount> { @days.filter_map(day => day) }
-
-fn Trip.is_vague(self) -> Bool { @days.is_empty() or @days.has(none) }
-
-// The chosen towns that it has quotes from.
-fn Trip.towns(self, choice: Choice) -> List<Town> {
-  @plot.sides().filter(side => choice.has(side.0) and side.1.size > 0).map(side => side.0)
-}
-
-// Returns every refusal that would name a true clash, in lower case.
-fn clashes(trips: [Trip], choice: Choice) -> List<Text> {
-  var lines = List<Text>()
-  for later in 0..trips.size {
-    for earlier in 0..later {
-      (a, b) = (trips[earlier], trips[later])
-      for town in a.towns(choice).filter(town => b.towns(choice).has(town)) {
-        for day in a.known().filter(day => b.known().has(day)) {
-          lines.push(doubled("plot{earlier} and plot{later}", town.name, date_after(day)).stderr)
-        }
-      }
-    }
-  }
-
-  lines
-}
-
 fn last_line(text: Str) -> Text { "{text.lines().last() else ""}\n".lower_ascii() }
-
-// Returns why trend can't put one of the plots in a week.
-fn week_refusal(trips: [Trip], choice: Choice) -> Text? {
-  for at, trip in trips {
-    if trip.towns(choice).size > 0 and trip.is_vague() {
-      return "stemplot: plot{at} has prices with no date\n"
-    }
-  }
-
-  for at, trip in trips {
-    if trip.towns(choice).size > 0 and trip.known().any(day => day / 7 != trip.known()[0] / 7) {
-      return "stemplot: plot{at} covers more than one week\n"
-    }
-  }
-
-  none
-}
-
-fn halved(twice: Int) -> Text {
-  "{twice / 2}" + if twice % 2 == 1 { ".5" } else { "" }
-}
-
-fn sign_of(change: Int) -> Str { ["-", "", "+"][change.sign() + 1] }
-
-fn percent_between(from: Int, to: Int) -> Text {
-  if from == 0 { return "n/a" }
-  tenths = (2000 * (to - from).abs() + from) / (2 * from)
-  "{sign_of(to - from)}{tenths / 10}.{tenths % 10}%"
-}
-
-// Returns trend's report as far as its notes, in lower case and with single spaces.
-fn trend_by_hand(trips: [Trip], choice: Choice, step: Int) -> List<Text> {
-  var towns = choice.towns.map(own => own.0)
-  if towns.is_empty() {
-    towns = trips.flat_map(trip => trip.plot.sides().map(side => side.0))
-  }
-
-  var rows = List<Text>(), sentences = List<Text>(), empty = List<Text>()
-  for town in Set.of(towns) {
-    var history = List<(Int, Int)>()  // each week's number, and twice its median
-    for number in 0..4 {
-      in_week = trips.filter(trip => trip.known().any(day => day / 7 == number))
-      prices = cedis_at(town, in_week.map(trip => trip.plot), step)
-      if prices.is_empty() { continue }
-      twice = prices[(prices.size - 1) / 2] + prices[prices.size / 2]
-      var row = "{town.name} {date_after(7 * number)} {prices.size} {halved(twice)}"
-      if history.last() is some((before, from)) {
-        row += " {sign_of(twice - from)}{halved((twice - from).abs())}"
-        row += " {percent_between(from, twice)}"
-        if number - before > 1 { row += " over {number - before} weeks" }
-      }
-
-      rows.push(row)
-      history.push((number, twice))
-    }
-
-    match history {
-      [] => empty.push("{town.name} has no quotes.")
-      [(_, only)] => sentences.push("at {town.name} the median was {halved(only)}.")
-      else => {
-        (from, to) = (history[0].1, history[history.size - 1].1)
-        change = "from {halved(from)} to {halved(to)} ({percent_between(from, to)})"
-        sentences.push("at {town.name} the median went {change}.")
-      }
-    }
-  }
-
-  ["market week quotes median change percent"] + rows + [""] + sentences + empty
-}
-
-// Returns the remarks, in lower case, for cutting a town's prices from steps of `from` to `to`.
-fn Plot.cuts(self, file: Str, town: Town, from: Int, to: Int) -> List<Text> {
-  changed = cedis_at(town, [self], from).filter(cedis => cedis % to != 0)
-  changes = Set.of(changed).keys().map(cedis => {
-    times = changed.count(other => other == cedis)
-    "{cedis} to {cedis / to * to}" + if times > 1 { " ({times} times)" } else { "" }
-  })
-
-  changes.chunks(4).map(few => "cut in {file}, {town.name}: {few.join(", ")}.")
-}
-
-// Returns the cells that --csv gives for one of the rows from `trend_by_hand`.
-fn cells_by_hand(row: Str, trips: [Trip], step: Int) -> List<Text> {
-  words = row.words().list()
-  town = Town.from_name(words[0]) else panic("a row begins with its town")
-  var doubts = List<Text>(), cuts = List<Text>()
-  for at, trip in trips {
-    if trip.known().any(day => date_after(day / 7 * 7) == words[1]) {
-      doubts += trip.plot.doubts("plot{at}", Choice { towns: [(town, :lower)] })
-      cuts += trip.plot.cuts("plot{at}", town, 1, step)
-    }
-  }
-
-  var cells: List<Text> = List.filled(8, "")
-  for at, word in words.first_items(6) {
-    if word != "n/a" { cells[at] = word.replace("+", "").replace("%", "") }
-  }
-
-  span = words[min(6, words.size)..].join(" ")
-  noted = (doubts + cuts).join(" ").replace("Note: ", "").lower_ascii()
-  cells[7] = [span, noted].filter(remark => not remark.is_empty()).join("; ")
-  cells
-}
 
 fn check_trend(trips: [Trip], choice: Choice) {
   if not choice.is_in(trips.map(trip => trip.plot)) { return }
@@ -1309,8 +1039,6 @@ test "trend agrees with a simple model, whatever the plots' dates" (trips: Trips
     with scenarios {
   check_trend(trips, choice)
 }
-
-type Diary = List<(Plot, DayCount)> where 1 <= it.size <= 6
 
 // Most of the plots above are refused, and these seldom are.
 test "trend agrees with a simple model on plots of one day each" (diary: Diary, choice: Choice)
@@ -1407,12 +1135,6 @@ test "trend --csv remarks on a cut from an earlier redraw, after the doubts" wit
   })
 }
 
-// A plot that may be redrawn before trend gets it. The first redraw cuts it to steps of 10.
-type Handled { plot: Plot, week: Fortnight, redraws: Redraws }
-type Fortnight = Int where 0 <= it <= 1
-type Redraws = Int where 0 <= it <= 3
-type Pile = List<Handled> where 1 <= it.size <= 3
-
 test "a row lists each of its own cuts, and no other, however often its plots were redrawn" (
   pile: Pile,
   is_cut_further: Bool,
@@ -1507,15 +1229,6 @@ test "a faulty line is an error even in a market that's left out" with scenarios
     expect run_command("draw - -m Makola", input: "Makola,42\nHo,4O\n")
       == CommandResult { exit_code: 1, stderr }
   })
-}
-
-// A line of a list, whose price is some hundreds, tens, ones, tenths or hundredths.
-type Listed { town: Town, count: Steps, places: Places }
-type Places = Int where 0 <= it <= 4
-
-fn Listed.written(self) -> Text {
-  ten_thousandths = @count * 10.pow(6 - @places)
-  "{@town.name}, {ten_thousandths / 10000}.{(ten_thousandths % 10000).zero_pad(4)}\n"
 }
 
 // Returns what's said of a loss, without the words that tell whether it counts the whole list.
