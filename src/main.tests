@@ -2,11 +2,11 @@
 import csv
 import server/scenarios { CommandResult, run_command, start_command }
 import ./models/model {
-  Choice, Diary, Listed, Pile, Plots, Quoted, Spelling, Town, Trip, Trips, advice, cedis_at,
-  cells_by_hand, clashes, date_after, table_row, trend_by_hand, week_refusal,
+  Choice, Diary, Pile, Plots, Quoted, Town, Trip, Trips, advice, cedis_at, cells_by_hand, clashes,
+  date_after, table_row, trend_by_hand, week_refusal,
 }
 
-const week = """
+pub const week = """
   Key: 2 | 4 | 5 = 42 and 45 cedis
    Ho |   | Wa
   311 | 4 | 5
@@ -20,7 +20,7 @@ const fine_week = """
    5 | 52 |
   """
 
-fn with_tool(scene: fn()) {
+pub fn with_tool(scene: fn()) {
   files = [
     ("week", week),
     ("fine", fine_week),
@@ -30,24 +30,7 @@ fn with_tool(scene: fn()) {
   scenarios.run(main, autostart: false, files: files.map(x => (x.0, x.1.bytes)), scene)
 }
 
-const bad_line = "bad:2: error: leaves are single digits, but found `x`\n"
-
-test "prices lists each quote, from a file or from standard input" with scenarios {
-  with_tool(() => {
-    stdout = "market,price\nHo,41\nHo,41\nHo,43\nHo,52\nWa,45\nWa,50\nWa,58\n"
-    expect run_command("prices week") == CommandResult { stdout }
-    expect run_command("prices -", input: week) == CommandResult { stdout }
-    expect run_command("prices bad") == CommandResult { exit_code: 1, stderr: bad_line }
-  })
-}
-
-test "check reports on every file" with scenarios {
-  with_tool(() => {
-    clean = "week: 7 prices, and no mistakes found\n"
-    expect run_command("check week") == CommandResult { stdout: clean }
-    expect run_command("check bad week") == CommandResult { exit_code: 1, stdout: bad_line + clean }
-  })
-}
+pub const bad_line = "bad:2: error: leaves are single digits, but found `x`\n"
 
 test "input that can't be read ends the run with 2" with scenarios {
   with_tool(() => {
@@ -68,16 +51,6 @@ test "a reader that goes away ends the tool with 141" with scenarios {
   })
 }
 
-test "a warning fails a check, but doesn't hold back the prices" with scenarios {
-  with_tool(() => {
-    input = "Key: 4 | 5 = 45\n4 | 8 0"
-    expect run_command("check -", input: input).exit_code == 1
-    listed = run_command("prices -", input: input)
-    expect listed.exit_code == 0 and listed.stdout == "market,price\nUnnamed,40\nUnnamed,48\n"
-    expect listed.stderr.starts_with("standard input:2: warning: ")
-  })
-}
-
 const losses = """
   Cutting fine from steps of 0.1 to steps of 1 changes 2 of its 3 prices.
   fine, Wa: 52.5 to 52
@@ -85,7 +58,7 @@ const losses = """
 
   """
 
-fn refused(message: Str, details: Str = "") -> CommandResult {
+pub fn refused(message: Str, details: Str = "") -> CommandResult {
   CommandResult { exit_code: 1, stderr: "stemplot: {message}\n{details}" }
 }
 
@@ -164,21 +137,6 @@ test "compare pools the weeks, under the same rule on precision" with scenarios 
   })
 }
 
-test "draw makes the same plot from a plot's prices" with scenarios {
-  with_tool(() => {
-    listed = run_command("prices week").stdout
-    expect run_command("draw - --unit cedis", input: listed) == run_command("redraw week")
-    expect run_command("draw - --unit '000 cedis'", input: listed).exit_code == 2
-  })
-}
-
-test "draw says what a coarser precision loses" with scenarios {
-  with_tool(() => {
-    drawn = run_command("draw - --precision 1", input: "4.5\n7")
-    expect drawn.stdout.ends_with("Note: standard input, Unnamed: 4.5 to 4\n")
-  })
-}
-
 test "a loss stays on record through a second redraw, whatever its file is called" with scenarios {
   (name, shown) = each(("a  b", "a b"), (" a", "a"), ("a\u{a0}b", "a b"), ("4 | 7", "4 | 7"))
   with_tool(() => {
@@ -198,27 +156,6 @@ test "a plot that's given twice is refused, wherever it comes" with scenarios {
   })
 }
 
-test "nothing is drawn from a list with a faulty line" with scenarios {
-  with_tool(() => {
-    stderr = "standard input:2: error: `4O` {price.refusal}\n"
-    expect run_command("draw -", input: "41\n4O\n43") == CommandResult { exit_code: 1, stderr }
-  })
-}
-
-test "draw reports no loss if the precision that's asked for holds every price" with scenarios {
-  with_tool(() => {
-    expect run_command("draw - --precision 10 --split whole", input: "400\n450")
-      == CommandResult { stdout: "Key: 4 | 5 = 450\n\n4 | 0 5\n" }
-  })
-}
-
-test "a title's and a unit's spacing is tidied" with scenarios {
-  with_tool(() => {
-    drawn = run_command("draw - --title ' Week  1' --unit 'cedis  a tin '", input: "41")
-    expect drawn.stdout.starts_with("Title: Week 1\nKey: 4 | 5 = 45 cedis a tin\n")
-  })
-}
-
 test "a file's name can't add a row to a plot, and no name reaches the terminal raw"
     with scenarios {
   with_tool(() => {
@@ -226,13 +163,6 @@ test "a file's name can't add a row to a plot, and no name reaches the terminal 
     drawn = run_command("redraw 'a\n4 | 7' --precision 1")
     expect drawn.stdout.ends_with("\nNote: a\u{fffd}4 | 7, Ho: 41.9 to 41\n")
     expect run_command("redraw week -m 'a\nb'") == refused("there's no market called `a\u{fffd}b`")
-  })
-}
-
-test "a plot that just fills a page gets no advice" with scenarios {
-  with_tool(() => {
-    input = List.filled_by(50, stem => "{stem}1\n").join("")
-    expect run_command("draw -", input: input).stderr == ""
   })
 }
 
@@ -424,7 +354,7 @@ fn write_plots(texts: [Text]) -> Text {
   List.filled_by(texts.size, at => "plot{at}").join(" ")
 }
 
-fn notes_in(output: Str) -> List<Text> {
+pub fn notes_in(output: Str) -> List<Text> {
   output.lines().filter(line => line.starts_with("Note: ")).map(line => "{line}")
 }
 
@@ -568,16 +498,6 @@ test "a note of lost detail says when it only counts the chosen prices" with sce
   })
 }
 
-test "draw says so too, but only if a quote is left out" with scenarios {
-  (markets, ending) =
-    each(("-m Ho", "1 of the 1 price chosen from it."), ("-m Wa -m Ho", "1 of its 2 prices."))
-  with_tool(() => {
-    drawn = run_command("draw - --precision 1 {markets}", input: "Ho,4.5\nWa,7")
-    expect notes_in(drawn.stdout)[0]
-      == "Note: Cutting standard input from steps of 0.1 to steps of 1 changes {ending}"
-  })
-}
-
 fn summaries_in(output: Str) -> List<Text> {
   lines = output.lines().map(line => "{line.trim_prefix("Note: ")}")
   lines.filter(line => line.starts_with("Cutting "))
@@ -665,35 +585,6 @@ test "a plot whose only date is unknown is like one with no line of dates" with 
   with_tool(() => {
     expect run_command("{command} -", input: "Date: unknown\n{week}")
       == run_command("{command} -", input: week)
-  })
-}
-
-test "draw dates a list" with scenarios {
-  with_tool(() => {
-    stdout = """
-      Date: 2026-12-08
-      Key: 4 | 5 = 45 cedis
-
-         | Makola
-      4t | 2
-      4f | 5
-      4s |
-      4. |
-      5* | 1
-
-      """
-    input = "Makola,42\nMakola,45\nMakola,51\n"
-    expect run_command("draw - --unit cedis --date 2026-12-08", input: input)
-      == CommandResult { stdout }
-    expect run_command("draw - --date unknown", input: input) == run_command("draw -", input: input)
-  })
-}
-
-test "draw keeps every date that it's given" with scenarios {
-  options = each("--date '2026-12-09, 2026-12-08'", "--date 2026-12-09 --date 2026-12-08")
-  with_tool(() => {
-    drawn = run_command("draw - {options}", input: "41")
-    expect drawn.stdout.starts_with("Date: 2026-12-08, 2026-12-09\nKey: ")
   })
 }
 
@@ -1168,93 +1059,6 @@ test "a row lists each of its own cuts, and no other, however often its plots we
       // The table has each plot's own notes first, and ends with what's cut now.
       expect cells[7].ends_with((kept + fresh).join(" "))
       expect cells[7].count("cut in ") == kept.size + fresh.size
-    }
-  })
-}
-
-test "a summary line isn't counted as a quote" with scenarios {
-  with_tool(() => {
-    scenarios.write_file(
-      "summary.txt",
-      "Key: 4 | 5 = 45 cedis\n3 | 8\n4 | 0 2 5\n5 | 2\nHigh: 52\n",
-    )
-    error = "summary.txt:5: error: `High` is unclear: write `LO` or `HI` for a further quote, "
-      + "and `Note:` for a summary\n"
-    expect run_command("compare summary.txt") == CommandResult { exit_code: 1, stderr: error }
-    expect run_command("check summary.txt") == CommandResult { exit_code: 1, stdout: error }
-  })
-}
-
-test "rows that don't match the key aren't read as other prices" with scenarios {
-  (input, lines, bars) = each(
-    ("Key: 2 | 4 | 5 = 42 and 45\n 2 | 4\n51 | 5\n", [2, 3].list(), "2 bars"),
-    ("Key: 4 | 5 = 45\n4 | 025 | 3\n", [2].list(), "1 bar"),
-  )
-  error = "every row of this plot needs {bars}, like its key: make them match, or add a heading"
-  stderr = lines.map(line => "standard input:{line}: error: {error}\n").join("")
-  with_tool(() => {
-    expect run_command("prices -", input: input) == CommandResult { exit_code: 1, stderr }
-  })
-}
-
-test "a plot with a heading needn't match its key" with scenarios {
-  with_tool(() => {
-    input = "Key: 4 | 5 = 45\nMakola |    | Ho\n     2 |  4 | 1\n    51 |  5 |\n    95 | hi |\n"
-    stdout = "market,price\nMakola,42\nMakola,51\nMakola,55\nMakola,95\nHo,41\n"
-    expect run_command("prices -", input: input) == CommandResult { stdout }
-  })
-}
-
-test "a list with ditto marks is refused, and they swallow no quote" with scenarios {
-  with_tool(() => {
-    scenarios.write_file("ditto.csv", "Makola,45\n\",46\nHo,40\n\",41\n")
-    error = "error: a quotation mark isn't closed on this line"
-    expect run_command("draw ditto.csv")
-      == CommandResult { exit_code: 1, stderr: "ditto.csv:2: {error}\nditto.csv:4: {error}\n" }
-  })
-}
-
-test "a market that's left out doesn't set the precision of a list" with scenarios {
-  with_tool(() => {
-    stdout = "Key: 4 | 5 = 45\n\n   | Makola\n4t | 2\n4f | 5\n4s |\n4. |\n5* | 1\n"
-    input = "Makola,42\nMakola,45\nMakola,51\nHo,40.25\n"
-    expect run_command("draw - -m Makola", input: input) == CommandResult { stdout }
-    expect run_command("draw - -m Makola --precision 1", input: input) == CommandResult { stdout }
-  })
-}
-
-test "a faulty line is an error even in a market that's left out" with scenarios {
-  with_tool(() => {
-    stderr = "standard input:2: error: `4O` {price.refusal}\n"
-    expect run_command("draw - -m Makola", input: "Makola,42\nHo,4O\n")
-      == CommandResult { exit_code: 1, stderr }
-  })
-}
-
-// Returns what's said of a loss, without the words that tell whether it counts the whole list.
-fn without_scope(output: Str) -> Text {
-  output.replace(" chosen from it.", ".").replace(" of the ", " of its ")
-}
-
-test "a list is drawn as it would be without the markets that are left out" (
-  lines: List<Listed>,
-  first: Town,
-  second: Town?,
-  spelling: Spelling,
-) with scenarios {
-  towns = [first, second else first].filter(town => lines.any(line => line.town == town))
-  if towns.is_empty() { return }
-  chosen = lines.filter(line => towns.has(line.town))
-  markets = towns.map(town => "-m {spelling.of(town)}").join(" ")
-
-  with_tool(() => {
-    for precision in ["", "--precision 0.1", "--precision 10"] {
-      command = "draw - {markets} {precision}"
-      drawn = run_command(command, input: lines.map(line => line.written()).join(""))
-      alone = run_command(command, input: chosen.map(line => line.written()).join(""))
-      expect drawn.exit_code == 0
-      expect without_scope(drawn.stdout) == alone.stdout
-      expect without_scope(drawn.stderr) == alone.stderr
     }
   })
 }
