@@ -2,8 +2,8 @@
 import csv
 import server/scenarios { CommandResult, run_command, start_command }
 import ./models/model {
-  Choice, Diary, Pile, Plots, Quoted, Town, Trip, Trips, advice, cedis_at, cells_by_hand, clashes,
-  date_after, table_row, trend_by_hand, week_refusal,
+  Choice, Diary, Pile, Plots, Town, Trip, Trips, advice, cedis_at, cells_by_hand, clashes,
+  date_after, trend_by_hand, week_refusal,
 }
 
 pub const week = """
@@ -13,11 +13,18 @@ pub const week = """
     2 | 5 | 0 8
   """
 
-const fine_week = """
+pub const fine_week = """
   Key: 2 | 41 | 5 = 41.2 and 41.5 cedis
   Wa |    | Ho
      | 41 | 0 9
    5 | 52 |
+  """
+
+pub const spelled_week = """
+  Key: 2 | 4 | 5 = 42 and 45 cedis
+  Makola | | Kejetia
+  8 5 2 | 4 | 0 1 3
+  1 0 | 5 | 2
   """
 
 pub fn with_tool(scene: fn()) {
@@ -51,99 +58,14 @@ test "a reader that goes away ends the tool with 141" with scenarios {
   })
 }
 
-const losses = """
-  Cutting fine from steps of 0.1 to steps of 1 changes 2 of its 3 prices.
-  fine, Wa: 52.5 to 52
-  fine, Ho: 41.9 to 41
-
-  """
-
 pub fn refused(message: Str, details: Str = "") -> CommandResult {
   CommandResult { exit_code: 1, stderr: "stemplot: {message}\n{details}" }
-}
-
-test "redraw only mixes precisions on request, and lists the loss either way" with scenarios {
-  with_tool(() => {
-    expect run_command("redraw week fine")
-      == refused("the plots differ in precision. To accept this loss, add --precision 1", losses)
-
-    stdout = """
-      Title: May
-      Key: 2 | 4 | 5 = 42 and 45 cedis
-
-             Ho |    | Wa
-      3 1 1 1 1 | 4L |
-                | 4H | 5
-              2 | 5L | 0 2
-                | 5H | 8
-
-      Note: Cutting fine from steps of 0.1 to steps of 1 changes 2 of its 3 prices.
-      Note: fine, Wa: 52.5 to 52
-      Note: fine, Ho: 41.9 to 41
-
-      """
-    expect run_command("redraw week fine --precision 1 --title May")
-      == CommandResult { stdout, stderr: losses }
-  })
-}
-
-test "markets can be chosen, and only their plots' precision counts" with scenarios {
-  with_tool(() => {
-    expect run_command("redraw week third")
-      == refused("a plot has room for two markets. Choose with --market from Ho, Wa, Yeji")
-    expect run_command("redraw week third -m yeji -m Wa --split whole").stdout.lines()[2..]
-      == ["Yeji |   | Wa", " 9 0 | 3 |", "     | 4 | 5", "     | 5 | 0 8"]
-    expect run_command("redraw fine third -m Yeji") == CommandResult {
-      ..run_command("redraw third"),
-      stderr: "stemplot: fine has no Yeji. Left out: Wa, Ho\n",
-    }
-
-    expect run_command("redraw week -m Bole") == refused("there's no market called `Bole`")
-  })
-}
-
-test "nothing is drawn from a faulty, repeated or empty plot" with scenarios {
-  with_tool(() => {
-    expect run_command("redraw week bad") == CommandResult { exit_code: 1, stderr: bad_line }
-    expect run_command("redraw week ./week")
-      == refused("./week is given twice, which would double its quotes")
-    expect run_command("redraw -", input: "Key: 4 | 5 = 45\n4 |") == refused("there are no prices")
-  })
-}
-
-test "a long plot keeps every digit, and comes with advice" with scenarios {
-  with_tool(() => {
-    input = "Key: 0 | 5 = 5\n\n" + List.filled_by(60, stem => "{stem} | 1\n".pad_start(7)).join("")
-    stderr = "stemplot: keeping every digit took 60 rows. A coarser --precision takes fewer\n"
-    expect run_command("redraw -", input: input) == CommandResult { stdout: input, stderr }
-  })
 }
 
 test "an option can't add rows to a plot, or name an impossible precision" with scenarios {
   with_tool(() => {
     expect run_command("redraw week --title 'a\n| 1 | 2'").exit_code == 2
     expect run_command("redraw week --precision 0.5").exit_code == 2
-  })
-}
-
-test "compare pools the weeks, under the same rule on precision" with scenarios {
-  with_tool(() => {
-    expect run_command("compare week fine") == run_command("redraw week fine")
-
-    compared = run_command("compare week fine --precision 1")
-    expect compared.exit_code == 0 and compared.stderr == losses
-    expect compared.stdout.contains("Ho is 41 cedis.\nAt Wa it's 10 cedis higher than at Ho.\n")
-    expect compared.stdout.ends_with("Note: fine, Ho: 41.9 to 41\n")
-  })
-}
-
-test "a loss stays on record through a second redraw, whatever its file is called" with scenarios {
-  (name, shown) = each(("a  b", "a b"), (" a", "a"), ("a\u{a0}b", "a b"), ("4 | 7", "4 | 7"))
-  with_tool(() => {
-    scenarios.write_file(name, fine_week)
-    once = run_command("redraw '{name}' --precision 1")
-    twice = run_command("redraw -", input: once.stdout)
-    expect twice.stdout.ends_with("Note: {shown}, Wa: 52.5 to 52\nNote: {shown}, Ho: 41.9 to 41\n")
   })
 }
 
@@ -163,93 +85,6 @@ test "a file's name can't add a row to a plot, and no name reaches the terminal 
     drawn = run_command("redraw 'a\n4 | 7' --precision 1")
     expect drawn.stdout.ends_with("\nNote: a\u{fffd}4 | 7, Ho: 41.9 to 41\n")
     expect run_command("redraw week -m 'a\nb'") == refused("there's no market called `a\u{fffd}b`")
-  })
-}
-
-test "an invisible character doesn't keep a quote from its market" with scenarios {
-  with_tool(() => {
-    // A spreadsheet begins each file with a byte-order mark, and these two have been joined.
-    expect run_command("draw - -m Ho", input: "\u{feff}Ho,41\n\u{feff}Ho,60\n")
-      == run_command("draw -", input: "Ho,41\nHo,60\n")
-
-    pasted = "Key: 4 | 5 = 45 cedis\n| Ho\u{200b}\n9 | 7 8 9"
-    expect run_command("compare week - -m Ho", input: pasted).stdout.contains("Ho is 52 cedis.")
-  })
-}
-
-test "plots in cedis/kg are combined, however they write the cedi" with scenarios {
-  with_tool(() => {
-    scenarios.write_file("sign", "Key: 4 | 5 = GH₵45/kg\n4 | 1")
-    compared = run_command("compare - sign", input: "Key: 4 | 5 = 45 cedis/kg\n4 | 3")
-    expect compared.stderr == "" and compared.stdout.ends_with(" is 42 cedis/kg.\n")
-  })
-}
-
-test "redrawn weeks hold the prices that a simple model expects" (first: Quoted, second: Quoted)
-    with scenarios {
-  step = if first.in_tens or second.in_tens { 10 } else { 1 }
-  var quotes = List<(Str, Int)>()
-  for quoted in [first, second] {
-    worth = if quoted.in_tens { 10 } else { 1 }
-    for steps in quoted.left { quotes.push(("Left", steps * worth / step * step)) }
-    for steps in quoted.right { quotes.push(("Right", steps * worth / step * step)) }
-  }
-
-  lines = quotes.sorted().map(((market, cedis)) => "{market},{cedis}\n")
-  with_tool(() => {
-    files = write_plots([first.written(), second.written()])
-    drawn = run_command("redraw {files} --precision {step}")
-    if quotes.is_empty() {
-      expect drawn.exit_code == 1 and drawn.stdout == ""
-    } else {
-      expect drawn.stdout.contains("Note: Cutting") == (first.in_tens != second.in_tens)
-      expect run_command("prices -", input: drawn.stdout)
-        == CommandResult { stdout: "market,price\n{lines.join("")}" }
-    }
-  })
-}
-
-test "chosen markets keep their own prices, whichever plots and sides they're on" (
-  plots: Plots,
-  first: Town,
-  second: Town?,
-) with scenarios {
-  var towns = [first].list()
-  if second is some(town) { _ = towns.push_unique(town) }
-  used = plots.filter(plot => towns.any(town => plot.has(town)))
-  is_mixed = used.any(plot => plot.quoted.in_tens) and used.any(plot => not plot.quoted.in_tens)
-  step = if is_mixed { 10 } else { 1 }
-
-  var listed = "market,price\n", table_rows = List<Text>()
-  for town in towns {
-    prices = cedis_at(town, used, step)
-    for cedis in prices { listed += "{town.name},{cedis}\n" }
-    if not prices.is_empty() { table_rows.push(table_row(town, prices)) }
-  }
-
-  with_tool(() => {
-    files = write_plots(plots.map(plot => plot.written()))
-    var arguments = "{towns.map(town => "-m {town.name}").join(" ")} {files}"
-    is_missing = towns.any(town => not plots.any(plot => plot.has(town)))
-    if is_mixed or is_missing or table_rows.is_empty() {
-      for command in ["redraw", "compare"] {
-        unasked = run_command("{command} {arguments}")
-        expect unasked.exit_code == 1 and unasked.stdout == ""
-        expect unasked.stderr.contains("\nCutting plot") == (is_mixed and not is_missing)
-      }
-    }
-
-    if is_missing or table_rows.is_empty() { return }
-    if is_mixed { arguments += " --precision 10" }
-    drawn = run_command("redraw {arguments}").stdout
-    expect run_command("prices -", input: drawn).stdout.lower_ascii() == listed
-
-    compared = run_command("compare {arguments}").stdout
-    shown =
-      compared.lines()[1..=table_rows.size].map(line => line.words().list().join(" ").lower_ascii())
-    expect shown.sorted() == table_rows.sorted()
-    expect drawn.contains("Note: Cutting") == is_mixed
-      and compared.contains("Note: Cutting") == is_mixed
   })
 }
 
@@ -349,7 +184,7 @@ test "a doubt keeps its plot's decimals, whatever its file is called" with scena
 }
 
 // Writes the files plot0, plot1 and so on, and returns their names as arguments.
-fn write_plots(texts: [Text]) -> Text {
+pub fn write_plots(texts: [Text]) -> Text {
   for at, text in texts { scenarios.write_file("plot{at}", text) }
   List.filled_by(texts.size, at => "plot{at}").join(" ")
 }
@@ -379,150 +214,6 @@ test "each doubt about a chosen market is noted, and no other, however often it'
     expect notes_in(once) == notes and notes_in(twice) == notes
     expect notes_in(run_command("compare -", input: twice).stdout) == notes
     expect run_command("check -", input: twice).exit_code == 0
-  })
-}
-
-const spelled_week = """
-  Key: 2 | 4 | 5 = 42 and 45 cedis
-  Makola | | Kejetia
-  8 5 2 | 4 | 0 1 3
-  1 0 | 5 | 2
-  """
-
-const misspelled_week = """
-  Key: 2 | 4 | 5 = 42 and 45 cedis
-  Makolla | | Kejetia
-  9 | 4 | 4 6
-  7 5 3 | 5 | 0
-  """
-
-test "a week that misspells a chosen market is named, with what's left out of it" with scenarios {
-  with_tool(() => {
-    scenarios.write_file("w1.txt", spelled_week)
-    scenarios.write_file("w2.txt", misspelled_week)
-    compared = """
-      Market  Quotes  Lowest  Median  Highest
-      Makola       5      42      48       51
-
-      The median at Makola is 48 cedis.
-
-      """
-    expect run_command("compare w1.txt w2.txt -m Makola") == CommandResult {
-      stdout: compared,
-      stderr: "stemplot: w2.txt has no Makola. Left out: Makolla, Kejetia\n",
-    }
-
-    drawn = """
-      Key: 2 | 4 | 5 = 42 and 45 cedis
-
-      Kejetia |    | Makola
-      4 3 1 0 | 4L | 2
-            6 | 4H | 5 8
-          2 0 | 5L | 0 1
-
-      """
-    expect run_command("redraw w1.txt w2.txt -m Kejetia -m makola") == CommandResult {
-      stdout: drawn,
-      stderr: "stemplot: w2.txt has no makola. Left out: Makolla\n",
-    }
-  })
-}
-
-test "only a plot that both lacks a chosen market and has another is named" with scenarios {
-  with_tool(() => {
-    expect run_command("compare week third -m wa -m Ho -m WA").stderr
-      == "stemplot: third has no wa or Ho. Left out: Yeji\n"
-    expect run_command("compare week third -m Ho -m Yeji").stderr
-      == "stemplot: week has no Yeji. Left out: Wa\n"
-    expect run_command("compare week third -m Ho -m Bole")
-      == refused("there's no market called `Bole`")
-  })
-}
-
-test "no market is passed over in silence while its plot lacks a chosen one, even in a refusal" (
-  plots: Plots,
-  choice: Choice,
-  is_cut: Bool,
-) with scenarios {
-  var expected = List<Text>()
-  for at, plot in plots {
-    if choice.is_in(plots) and plot.omission("plot{at}", choice) is some(line) {
-      expected.push(line)
-    }
-  }
-
-  with_tool(() => {
-    files = write_plots(plots.map(plot => plot.written()))
-    arguments = "{choice.options()} {files}" + if is_cut { " --precision 10" } else { "" }
-    for command in ["compare", "redraw"] {
-      run = run_command("{command} {arguments}")
-      expect run.stderr.lines().filter(line => line.contains("Left out")).join("\n")
-        == expected.join("\n")
-      expect not run.stdout.contains("Left out")
-    }
-  })
-}
-
-const seven_prices = """
-  Key: 0 | 42 | 5 = 42.0 and 42.5 cedis
-  Makola | | Kejetia
-   | 40 | 0 5 5
-   | 41 |
-  0 | 42 | 5
-  8 5 | 43 |
-  """
-
-test "a note of lost detail says when it only counts the chosen prices" with scenarios {
-  with_tool(() => {
-    scenarios.write_file("w1.txt", spelled_week)
-    scenarios.write_file("w3.txt", seven_prices)
-    cutting = "Cutting w3.txt from steps of 0.1 to steps of 1 changes"
-    compared = run_command("compare w1.txt w3.txt -m Makola --precision 1")
-    expect compared.exit_code == 0
-    expect compared.stdout == """
-      Market  Quotes  Lowest  Median  Highest
-      Makola       8      42      44       51
-
-      The median at Makola is 44 cedis.
-
-      Note: {cutting} 2 of the 3 prices chosen from it.
-      Note: w3.txt, Makola: 43.5 to 43, 43.8 to 43
-
-      """
-
-    expect run_command("redraw w1.txt w3.txt -m Kejetia") == refused(
-      "the plots differ in precision. To accept this loss, add --precision 1",
-      "{cutting} 3 of the 4 prices chosen from it.\n"
-        + "w3.txt, Kejetia: 40.5 to 40 (2 times), 42.5 to 42\n",
-    )
-  })
-}
-
-fn summaries_in(output: Str) -> List<Text> {
-  lines = output.lines().map(line => "{line.trim_prefix("Note: ")}")
-  lines.filter(line => line.starts_with("Cutting "))
-}
-
-test "whatever is said of a file's number of prices is true, in a note or a refusal" (
-  plots: Plots,
-  choice: Choice,
-) with scenarios {
-  if not choice.is_in(plots) { return }
-  var expected = List<Text>()
-  for at, plot in plots {
-    if plot.loss_summary("plot{at}", choice) is some(line) { expected.push(line) }
-  }
-
-  used = plots.filter(plot => choice.has(plot.left) or choice.has(plot.right))
-  has_prices = Town.all.any(town => choice.has(town) and not cedis_at(town, used, 1).is_empty())
-  with_tool(() => {
-    arguments = "{choice.options()} {write_plots(plots.map(plot => plot.written()))}"
-    compared = run_command("compare {arguments} --precision 10")
-    expect summaries_in(compared.stderr) == expected
-    if has_prices { expect summaries_in(compared.stdout) == expected }
-    if used.any(plot => plot.quoted.in_tens) {
-      expect summaries_in(run_command("redraw {arguments}").stderr) == expected
-    }
   })
 }
 
