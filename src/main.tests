@@ -2,8 +2,8 @@
 import csv
 import server/scenarios { CommandResult, run_command, start_command }
 import ./models/model {
-  Choice, Diary, Pile, Plots, Town, Trip, Trips, advice, cedis_at, cells_by_hand, clashes,
-  date_after, trend_by_hand, week_refusal,
+  Choice, Diary, Pile, Town, Trip, Trips, advice, cells_by_hand, clashes, date_after, trend_by_hand,
+  week_refusal,
 }
 
 pub const week = """
@@ -88,100 +88,7 @@ test "a file's name can't add a row to a plot, and no name reaches the terminal 
   })
 }
 
-const okra = "Key: 4 | 5 = 45 cedis\n | Makola\n4 | 1 7 2\n5 | 3 4\n"
-
-const doubtful_week = """
-  Title: Okra
-  Key: 2 | 4 | 5 = 42 and 45 cedis
-  Note: rain on Tuesday
-  Makola | | Kejetia
-  2 8 5 | 4 | 0 7 3 9 1
-  1 0 | 5 | 2 0
-  """
-
-test "a warning becomes a note, which redraw keeps and check passes" with scenarios {
-  with_tool(() => {
-    stdout = """
-      Key: 4 | 5 = 45 cedis
-
-         | Makola
-      4L | 1 2
-      4H | 7
-      5L | 3 4
-
-      Note: okra.txt:3, Makola: 42 is written after 47, so one of them may belong on another row.
-
-      """
-    stderr = "okra.txt:3: warning: reading outward on the right, 2 comes after 7: {advice}\n"
-    scenarios.write_file("okra.txt", okra)
-    expect run_command("redraw okra.txt") == CommandResult { stdout, stderr }
-    expect run_command("redraw -", input: stdout) == CommandResult { stdout }
-    expect run_command("check -", input: stdout).exit_code == 0
-  })
-}
-
-test "doubts follow a plot's own notes, by line and from left to right" with scenarios {
-  with_tool(() => {
-    scenarios.write_file("two.txt", doubtful_week)
-    drawn = run_command("redraw two.txt")
-    expect drawn.exit_code == 0
-    expect drawn.stdout == """
-      Title: Okra
-      Key: 2 | 4 | 5 = 42 and 45 cedis
-
-      Makola |    | Kejetia
-           2 | 4L | 0 1 3
-         8 5 | 4H | 7 9
-         1 0 | 5L | 0 2
-
-      Note: rain on Tuesday
-      Note: two.txt:5, Makola: 42 is written after 48, so {advice}.
-      Note: two.txt:5, Kejetia: 43 is written after 47, so {advice}.
-      Note: two.txt:6, Kejetia: 50 is written after 52, so {advice}.
-
-      """
-  })
-}
-
-test "compare notes the chosen markets' doubts, each as its own file has it" with scenarios {
-  with_tool(() => {
-    scenarios.write_file("two.txt", doubtful_week)
-    scenarios.write_file(
-      "fine.txt",
-      "Key: 42 | 5 = 42.5 cedis\nNote: new scales\n | MAKOLA\n42 | 0\n43 | 8 5\n",
-    )
-    scenarios.write_file(
-      "loose.txt",
-      "Key: 4 | 5 = 45 cedis\nOrder: unsorted\n | Makola\n4 | 9 6\n",
-    )
-    compared = run_command("compare two.txt fine.txt loose.txt -m Makola --precision 1")
-    expect compared.exit_code == 0
-    expect compared.stdout == """
-      Market  Quotes  Lowest  Median  Highest
-      Makola      10      42    45.5       51
-
-      The median at Makola is 45.5 cedis.
-
-      Note: rain on Tuesday
-      Note: two.txt:5, Makola: 42 is written after 48, so {advice}.
-      Note: new scales
-      Note: fine.txt:5, MAKOLA: 43.5 is written after 43.8, so {advice}.
-      Note: Cutting fine.txt from steps of 0.1 to steps of 1 changes 2 of its 3 prices.
-      Note: fine.txt, MAKOLA: 43.5 to 43, 43.8 to 43
-
-      """
-  })
-}
-
-test "a doubt keeps its plot's decimals, whatever its file is called" with scenarios {
-  (name, shown) = each(("a  b", "a b"), ("4 | 7", "4 | 7"), ("Key", "Key"), ("a\nb", "a\u{fffd}b"))
-  with_tool(() => {
-    scenarios.write_file(name, "Key: 4 | 5 = 4.5\n4 | 5 0")
-    once = run_command("redraw '{name}'")
-    expect notes_in(run_command("redraw -", input: once.stdout).stdout)
-      == ["Note: {shown}:2, Unnamed: 4.0 is written after 4.5, so {advice}."]
-  })
-}
+pub const okra = "Key: 4 | 5 = 45 cedis\n | Makola\n4 | 1 7 2\n5 | 3 4\n"
 
 // Writes the files plot0, plot1 and so on, and returns their names as arguments.
 pub fn write_plots(texts: [Text]) -> Text {
@@ -193,36 +100,12 @@ pub fn notes_in(output: Str) -> List<Text> {
   output.lines().filter(line => line.starts_with("Note: ")).map(line => "{line}")
 }
 
-test "each doubt about a chosen market is noted, and no other, however often it's redrawn" (
-  plots: Plots,
-  choice: Choice,
-) with scenarios {
-  var doubts = List<Text>()
-  for at, plot in plots { doubts += plot.doubts("plot{at}", choice) }
-  towns = Town.all.filter(town => choice.has(town) and plots.any(plot => plot.has(town)))
-  if not choice.is_in(plots) or towns.all(town => cedis_at(town, plots, 1).is_empty()) { return }
-
-  with_tool(() => {
-    files = write_plots(plots.map(plot => plot.written()))
-    arguments = "{choice.options()} {files} --precision 10"
-    notes = notes_in(run_command("compare {arguments}").stdout)
-    expect notes == doubts + notes.filter(note => not note.contains("is written after"))
-    if towns.size > 2 { return }
-
-    once = run_command("redraw {arguments}").stdout
-    twice = run_command("redraw -", input: once).stdout
-    expect notes_in(once) == notes and notes_in(twice) == notes
-    expect notes_in(run_command("compare -", input: twice).stdout) == notes
-    expect run_command("check -", input: twice).exit_code == 0
-  })
-}
-
 // Writes a plot of one market, in cedis per bucket.
-fn write_dated(file: Str, days: Str, market: Str, rows: Str) {
+pub fn write_dated(file: Str, days: Str, market: Str, rows: Str) {
   scenarios.write_file(file, "Date: {days}\nKey: 4 | 5 = 45 cedis per bucket\n | {market}\n{rows}")
 }
 
-fn with_dated_plots(scene: fn()) {
+pub fn with_dated_plots(scene: fn()) {
   with_tool(() => {
     scenarios.write_file(
       "w1.txt",
@@ -241,57 +124,7 @@ fn with_dated_plots(scene: fn()) {
   })
 }
 
-test "redraw keeps its plots' dates, just above the key" with scenarios {
-  with_dated_plots(() => {
-    write_dated("yeji.txt", "2026-12-01", "Yeji", "4 | 1")
-    stdout = """
-      Title: Tomatoes
-      Date: 2026-12-08, 2026-12-17, unknown
-      Key: 4 | 5 = 45 cedis per bucket
-
-         | Makola
-      4L | 2 4
-      4H | 5 8 9
-      5L | 0 1 3
-      5H | 5 7
-
-      """
-    expect run_command("redraw old.txt w2.txt w1.txt yeji.txt -m Makola --title Tomatoes")
-      == CommandResult { stdout, stderr: "stemplot: yeji.txt has no Makola. Left out: Yeji\n" }
-    expect run_command("redraw -", input: stdout) == CommandResult { stdout }
-  })
-}
-
-test "a plot that gives no quote gives no date, not even an unknown one" with scenarios {
-  with_dated_plots(() => {
-    input = "Date: {each("2026-12-01", "unknown")}\nKey: 4 | 5 = 45 cedis per bucket\n"
-      + "Makola | | Yeji\n | 4 | 1"
-    expect run_command("redraw w2.txt - -m Makola", input: input) == run_command("redraw w2.txt")
-    expect run_command("redraw old.txt - -m Makola", input: input) == run_command("redraw old.txt")
-  })
-}
-
-test "a plot whose only date is unknown is like one with no line of dates" with scenarios {
-  command = each("check", "prices", "compare", "redraw")
-  with_tool(() => {
-    expect run_command("{command} -", input: "Date: unknown\n{week}")
-      == run_command("{command} -", input: week)
-  })
-}
-
-test "a bad date is a fault in a plot, and a bad option to draw" with scenarios {
-  wrong = each("2026-02-30", "8/12/2026", "")
-  with_tool(() => {
-    drawn = run_command("draw - --date '{wrong}'", input: "41")
-    expect drawn.exit_code == 2 and drawn.stdout == ""
-
-    stderr = "standard input:1: error: `{wrong}` isn't a date such as 2026-12-08, or `unknown`\n"
-    expect run_command("redraw -", input: "Date: {wrong}\n{week}")
-      == CommandResult { exit_code: 1, stderr }
-  })
-}
-
-const two_weeks = """
+pub const two_weeks = """
   Date: 2026-12-08, 2026-12-17
   Key: 4 | 5 = 45 cedis per bucket
 
@@ -302,54 +135,6 @@ const two_weeks = """
   5H | 5 7
 
   """
-
-fn doubled(files: Str, market: Str, day: Str) -> CommandResult {
-  refused("{files} both have {market} on {day}, which would double its quotes")
-}
-
-test "a redrawn plot is refused with one of its own weeks" with scenarios {
-  command = each("compare", "redraw", "trend")
-  with_dated_plots(() => {
-    expect run_command("redraw w1.txt w2.txt -m Makola").stdout == two_weeks
-    scenarios.write_file("both.txt", two_weeks)
-    expect run_command("{command} both.txt w1.txt")
-      == doubled("both.txt and w1.txt", "Makola", "2026-12-08")
-    expect run_command("{command} w2.txt old.txt both.txt")
-      == doubled("w2.txt and both.txt", "Makola", "2026-12-17")
-  })
-}
-
-test "a clash is found whatever the spelling, and comes before other refusals" with scenarios {
-  with_dated_plots(() => {
-    input = "Date: 2026-12-08, unknown\nKey: 4 | 5 = 4.5 pesewas\n | KEJETIA\n4 | 1"
-    expect run_command("compare w1.txt -", input: input)
-      == doubled("w1.txt and standard input", "Kejetia", "2026-12-08")
-  })
-}
-
-test "only a chosen market with quotes in both plots, on a known day, is a clash" with scenarios {
-  (days, market, rows, options) = each(
-    ("2026-12-09", "Makola", "4 | 1", ""),
-    ("unknown", "Makola", "4 | 1", "old.txt"),
-    ("2026-12-08", "Yeji", "4 | 1", ""),
-    ("2026-12-08", "Makola", "4 |", ""),
-    ("2026-12-08", "Makola", "4 | 1", "-m Kejetia"),
-    ("2026-12-09, 2026-12-09", "Makola", "4 | 1", ""),
-  )
-  with_dated_plots(() => {
-    write_dated("other.txt", days, market, rows)
-    expect run_command("compare w1.txt other.txt {options}").exit_code == 0
-  })
-}
-
-test "all of a redrawn plot's dates count for all of its markets" with scenarios {
-  with_dated_plots(() => {
-    write_dated("yeji.txt", "2026-12-08", "Yeji", "4 | 1")
-    scenarios.write_file("both.txt", run_command("redraw yeji.txt w2.txt").stdout)
-    expect run_command("compare w1.txt both.txt")
-      == doubled("w1.txt and both.txt", "Makola", "2026-12-08")
-  })
-}
 
 test "trend follows each market's median, whatever the files' order" with scenarios {
   with_dated_plots(() => {
@@ -581,7 +366,7 @@ test "only trend takes --csv" with scenarios {
   })
 }
 
-fn last_line(text: Str) -> Text { "{text.lines().last() else ""}\n".lower_ascii() }
+pub fn last_line(text: Str) -> Text { "{text.lines().last() else ""}\n".lower_ascii() }
 
 fn check_trend(trips: [Trip], choice: Choice) {
   if not choice.is_in(trips.map(trip => trip.plot)) { return }
@@ -626,42 +411,6 @@ test "trend agrees with a simple model, whatever the plots' dates" (trips: Trips
 test "trend agrees with a simple model on plots of one day each" (diary: Diary, choice: Choice)
     with scenarios {
   check_trend(diary.map(((plot, day)) => Trip { plot, days: [some(day)] }), choice)
-}
-
-test "a known day never counts twice, however often its quotes are redrawn" (
-  trips: Trips,
-  choice: Choice,
-) with scenarios {
-  plots = trips.map(trip => trip.plot)
-  givers = trips.filter(trip => not trip.towns(choice).is_empty())
-  towns = Town.all.filter(town => choice.has(town) and plots.any(plot => plot.has(town)))
-  if not choice.is_in(plots) or givers.is_empty() or towns.size > 2 { return }
-
-  var words =
-    Set.of(givers.flat_map(trip => trip.known())).keys().sorted().map(day => date_after(day))
-  if not words.is_empty() and givers.any(trip => trip.is_vague()) { words.push("unknown") }
-  with_tool(() => {
-    files = write_plots(trips.map(trip => trip.written()))
-    once = run_command("redraw {choice.options()} {files} --precision 10")
-    if not clashes(trips, choice).is_empty() {
-      expect once.exit_code == 1 and clashes(trips, choice).has(last_line(once.stderr))
-      return
-    }
-
-    twice = run_command("redraw -", input: once.stdout).stdout
-    expect twice.starts_with(
-      if words.is_empty() { "Key: " } else { "Date: {words.join(", ")}\nKey: " }
-    )
-    for at, trip in trips {
-      if trip.towns(choice).is_empty() or trip.known().is_empty() { continue }
-      for command in ["compare", "redraw", "trend"] {
-        again = run_command("{command} - plot{at} --precision 10", input: twice)
-        expect again.exit_code == 1 and again.stdout == ""
-        expect last_line(again.stderr)
-          .starts_with("stemplot: standard input and plot{at} both have ")
-      }
-    }
-  })
 }
 
 const dec15 = "Date: 2026-12-15\nKey: 4 | 5 = 45 cedis\n  | Makola\n4 | 1 7 8\n5 | 3\n"
