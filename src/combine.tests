@@ -1,11 +1,10 @@
-import ./helpers { market_of, precision_of, survey_of }
-
-fn source_of(name: Str, precision: Str, sides: [Str], words: Str = "cedis") -> Source {
-  Source { name, quotes: Survey { ..survey_of(precision, sides), unit: words } }
-}
+import ./helpers { lettered, market_of, precision_of, source_of, survey_of }
 
 fn mixed() -> List<Source> {
-  [source_of("one", "1", ["41", "50"]), source_of("two", "0.1", ["41 41.9 41.9", "52.5"])]
+  [
+    source_of("one", lettered(["41", "50"]), unit: "cedis"),
+    source_of("two", lettered(["41 41.9 41.9", "52.5"]), "0.1", unit: "cedis"),
+  ]
 }
 
 const mixed_losses: List<Text> = [
@@ -15,8 +14,7 @@ const mixed_losses: List<Text> = [
 ]
 
 test "markets are matched by name, whichever side they're on" {
-  var swapped = source_of("two", "1", [], "GH₵")
-  swapped.quotes.markets = [market_of("b", "45 50"), market_of("a", "41")]
+  swapped = source_of("two", [market_of("b", "45 50"), market_of("a", "41")], unit: "GH₵")
   combined = combine([mixed()[0], swapped], none)
   expect combined.quotes.markets == [market_of("A", "41 41"), market_of("B", "45 50 50")]
   expect combined.losses == []
@@ -39,7 +37,7 @@ test "a loss that's accepted goes in the notes, and stays there" {
 }
 
 test "a change of precision is reported even if no price changes" {
-  sources = [mixed()[0], source_of("two", "0.1", ["41"])]
+  sources = [mixed()[0], source_of("two", lettered(["41"]), "0.1", unit: "cedis")]
   expect combine(sources, none) fails Refusal { .. }
   expect combine(sources, precision_of("1")).losses
     == ["Cutting two from steps of 0.1 to steps of 1 changes 0 of its 1 price."]
@@ -53,12 +51,13 @@ test "digits aren't invented" {
 }
 
 test "units aren't mixed" {
-  expect combine([mixed()[0], source_of("two", "1", ["41"], "pesewas")], none) fails Refusal {
+  in_pesewas = source_of("two", lettered(["41"]), unit: "pesewas")
+  expect combine([mixed()[0], in_pesewas], none) fails Refusal {
     message: "the keys' units differ: one has `cedis`, but two has `pesewas`",
     ..,
   }
 
-  expect combine([mixed()[0], source_of("two", "1", ["41"], "")], none) fails Refusal {
+  expect combine([mixed()[0], source_of("two", lettered(["41"]))], none) fails Refusal {
     message: "the keys' units differ: one has `cedis`, but two has none",
     ..,
   }

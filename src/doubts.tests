@@ -1,12 +1,8 @@
-import ./helpers { market_of, prices_of, survey_of }
+import ./helpers { market_of, prices_of, source_of }
 
 fn doubted_market(name: Str) -> Market {
   prices = prices_of("47 42")
   Market { name, prices, doubts: [Doubt { line: 3, inner: prices[0], outer: prices[1] }] }
-}
-
-fn plot_of(file: Str, market: Market, notes: [Text] = []) -> Source {
-  Source { name: file, quotes: survey.Survey { ..survey_of("1", []), markets: [market], notes } }
 }
 
 test "a market's doubts are those in the plot's notes, and then those in its digits" {
@@ -18,15 +14,16 @@ test "a market's doubts are those in the plot's notes, and then those in its dig
     "old:7, Ho: 43.5 to 43",
   ]
   market = doubted_market("Ho")
-  expect about(plot_of("new", market, notes), market)
+  expect about(source_of("new", [market], notes: notes), market)
     == ["old:6, HO: 41 {ending}", "new:3, Ho: 42 {ending}"]
 }
 
 test "a doubt's note is traced to its market, whatever that and its file are called" (file: Text) {
   name = each("Ho", "Makola, Accra", "3, Wa", advice)
   market = doubted_market(name)
-  notes = describe(plot_of(file + each("", ":3, Wa: "), market)).map(note => survey.tidy(note))
-  redrawn = plot_of("redrawn", market_of(name, "42 47"), notes)
+  written = source_of(file + each("", ":3, Wa: "), [market])
+  notes = describe(written).map(note => survey.tidy(note))
+  redrawn = source_of("redrawn", [market_of(name, "42 47")], notes: notes)
   expect notes.size == 1 and about(redrawn, redrawn.quotes.markets[0]) == notes
   expect about(redrawn, market_of("Wa", "42 47")) == []
 }

@@ -1,7 +1,8 @@
 // Short ways for tests to write values.
 import unicode
+import ./dates
 import ./price { Precision, Price }
-import ./survey { Market, Survey }
+import ./survey { Market, Source, Survey }
 
 pub fn precision_of(text: Str) -> Precision { Precision.read(text) else panic("not a precision") }
 
@@ -11,10 +12,32 @@ pub fn prices_of(text: Str) -> List<Price> {
 
 pub fn market_of(name: Str, prices: Str) -> Market { Market { name, prices: prices_of(prices) } }
 
-// Makes a survey whose markets are named A, B and C in turn.
+// Makes markets that are named A, B and C in turn.
+pub fn lettered(sides: [Str]) -> List<Market> {
+  List.filled_by(sides.size, at => market_of(["A", "B", "C"][at], sides[at]))
+}
+
 pub fn survey_of(precision: Str, sides: [Str]) -> Survey {
-  markets = List.filled_by(sides.size, at => market_of(["A", "B", "C"][at], sides[at]))
-  Survey { precision: precision_of(precision), markets }
+  Survey { precision: precision_of(precision), markets: lettered(sides) }
+}
+
+pub fn source_of(
+  name: Str,
+  markets: [Market],
+  precision: Str = "1",
+  days: Str = "unknown",
+  unit: Str = "",
+  notes: [Text] = [],
+) -> Source {
+  quotes = Survey {
+    precision: precision_of(precision),
+    markets,
+    dates: dates.read(days),
+    unit,
+    notes,
+  }
+
+  Source { name, quotes }
 }
 
 // CR LF, and all the white space in Unicode that isn't a tab or a space within a line.

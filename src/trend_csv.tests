@@ -1,13 +1,7 @@
 import ./combine
-import ./dates
-import ./helpers { market_of, precision_of, survey_of }
+import ./helpers { market_of, precision_of, source_of }
 import ./price_list
 import ./survey { Market }
-
-fn plot_on(day: Str, markets: [Market], unit: Str = "", notes: [Text] = []) -> Source {
-  quotes = Survey { ..survey_of("1", []), dates: dates.read(day), markets, unit, notes }
-  Source { name: "plot", quotes }
-}
 
 fn written(sources: [Source]) -> Text {
   pooled = combine.combine(sources, none).quotes
@@ -16,11 +10,11 @@ fn written(sources: [Source]) -> Text {
 
 test "a fall keeps its sign even if it rounds to nothing, and a rise has none" {
   sources = [
-    plot_on("2026-12-08", [market_of("Ho", "2001")]),
-    plot_on("2026-12-15", [market_of("Ho", "2000 2001")]),
-    plot_on("2026-12-22", [market_of("Ho", "2001")]),
-    plot_on("2026-12-29", [market_of("Ho", "0")]),
-    plot_on("2027-01-05", [market_of("Ho", "0")]),
+    source_of("plot", [market_of("Ho", "2001")], days: "2026-12-08"),
+    source_of("plot", [market_of("Ho", "2000 2001")], days: "2026-12-15"),
+    source_of("plot", [market_of("Ho", "2001")], days: "2026-12-22"),
+    source_of("plot", [market_of("Ho", "0")], days: "2026-12-29"),
+    source_of("plot", [market_of("Ho", "0")], days: "2027-01-05"),
   ]
   expect written(sources) == """
     market,week,quotes,median,change,percent,unit,remarks
@@ -35,8 +29,8 @@ test "a fall keeps its sign even if it rounds to nothing, and a rise has none" {
 
 fn falling(name: Str, unit: Str) -> Text {
   written([
-    plot_on("2026-12-08", [market_of(name, "50")], unit),
-    plot_on("2026-12-15", [market_of(name, "45")], unit),
+    source_of("plot", [market_of(name, "50")], days: "2026-12-08", unit: unit),
+    source_of("plot", [market_of(name, "45")], days: "2026-12-15", unit: unit),
   ])
 }
 
@@ -52,7 +46,7 @@ test "text can't run as a formula, and is written as prices would, beside bare f
     ("Ɔda 5%", "Ɔda 5%"),
   )
   expect falling(text, text).lines()[2] == "{cell},2026-12-14,1,45,-5,-10.0,{cell},"
-  listed = price_list.write(plot_on("unknown", [market_of(text, "45")]).quotes)
+  listed = price_list.write(source_of("plot", [market_of(text, "45")]).quotes)
   expect listed.starts_with("market,price\n{cell},")
 }
 
@@ -71,9 +65,16 @@ fn doubt_at(name: Str) -> Text {
 test "a doubt is remarked on in the row that has its prices, and other notes in none" {
   (ho, wa) = (market_of("Ho", "42 47"), market_of("Wa", "42 47"))
   sources = [
-    plot_on("2026-12-08", [ho, wa], notes: ["rain", doubt_at("Yeji"), doubt_at("WA")]),
-    plot_on("2026-12-22", [ho, market_of("Wa", "")], notes: [doubt_at("Ho"), doubt_at("Wa")]),
-    plot_on("2026-12-23", [market_of("HO", "42 47"), wa], notes: [doubt_at("HO")]),
+    source_of("plot", [ho, wa], days: "2026-12-08", notes: [
+      "rain",
+      doubt_at("Yeji"),
+      doubt_at("WA"),
+    ]),
+    source_of("plot", [ho, market_of("Wa", "")], days: "2026-12-22", notes: [
+      doubt_at("Ho"),
+      doubt_at("Wa"),
+    ]),
+    source_of("plot", [market_of("HO", "42 47"), wa], days: "2026-12-23", notes: [doubt_at("HO")]),
   ]
   expect written(sources) == """
     market,week,quotes,median,change,percent,unit,remarks
@@ -87,8 +88,8 @@ test "a doubt is remarked on in the row that has its prices, and other notes in 
 
 // Returns what a redraw leaves of a plot in steps of 0.1, once it's cut to whole cedis.
 fn cut_and_redrawn(file: Str, markets: [Market]) -> Source {
-  fine = Survey { ..plot_on("2026-12-08", markets).quotes, precision: precision_of("0.1") }
-  cut = combine.combine([Source { name: file, quotes: fine }], precision_of("1")).quotes
+  fine = source_of(file, markets, "0.1", days: "2026-12-08")
+  cut = combine.combine([fine], precision_of("1")).quotes
   Source { name: "plot", quotes: Survey { ..cut, notes: cut.notes.map(note => survey.tidy(note)) } }
 }
 
@@ -118,8 +119,8 @@ test "a kept cut is found without its summary, but a note that just looks like o
     ("Monday, Ho: ask Ama to call", false),
     ("Ho: 44.8 to 44", false),
   )
-  expect remarks_in([plot_on("2026-12-08", [market_of("Ho", "40 44")], notes: [note])])
-    == [if is_cut { "Cut in {note}." } else { "" }]
+  plot = source_of("plot", [market_of("Ho", "40 44")], days: "2026-12-08", notes: [note])
+  expect remarks_in([plot]) == [if is_cut { "Cut in {note}." } else { "" }]
 }
 
 test "a cut isn't remarked on once its prices have been dropped, and others collected" {
