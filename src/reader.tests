@@ -1,4 +1,5 @@
 import ./helpers { line_breaks, market_of, precision_of }
+import ./models/collector { Collected, Slip, Stall, Style }
 
 const one_sided = "1 | 0 = 10"
 const two_sided = "2 | 1 | 0 = 12 and 10"
@@ -246,63 +247,6 @@ test "a plot that says it's sorted is checked for order" {
 test "findings come in the order of their lines, however those end" {
   found = findings_in(["4L | 7", "4H | x", "5L | 9"].join(each("\n", "\r\n", "\r")))
   expect found.map(finding => finding.cut(' ').0) == ["p:", "p:1:", "p:2:", "p:3:"]
-}
-
-// The rest of this file writes plots as a collector would, with none of the program's own code.
-
-table Style      | marks: Str  | width: Int {
-  plain          | "_"         | 10
-  letters        | "L H"       | 5
-  star_and_dot   | "* ."       | 5
-  second_starred | "_ *"       | 5
-  signs          | "- +"       | 5
-  twice          | "_ _"       | 5
-  words          | "* t f s ." | 2
-  five_times     | "_ _ _ _ _" | 2
-}
-
-type OnRows = Int where 20 <= it <= 49
-type Low = Int where 0 <= it <= 19
-type High = Int where 50 <= it <= 999
-type Stall { low: List<Low>, on_rows: List<OnRows>, high: List<High> }
-
-type Collected { left: Stall?, right: Stall, style: Style, is_spaced: Bool, in_tenths: Bool }
-
-// A quote that's written on the row where `on` belongs.
-type Slip { quote: OnRows, on: OnRows, is_left: Bool }
-
-fn Collected.price_text(self, steps: Int) -> Text {
-  if @in_tenths { "{steps / 10}.{steps % 10}" } else { "{steps}" }
-}
-
-fn Collected.line(self, center: Str, cell: fn(Stall, Bool) -> List<Text>, between: Str) -> Text {
-  before = if @left is some(stall) { "{cell(stall, true).reversed().join(between)} | " } else { "" }
-  "{before}{center} | {cell(@right, false).join(between)}\n"
-}
-
-// The rows begin on line 4.
-fn Collected.written(self, slip: Slip? = none) -> Text {
-  var text = "Key: 4 | 5 = {@price_text(45)}\n"
-  text += if @left is none { "| Wa\n" } else { "Ho | | Wa\n" }
-  text += @line("LO", (stall, _) => stall.low.map(steps => @price_text(steps)), " ")
-  marks = @style.marks.words().map(mark => mark.replace("_", ""))
-  for first in 20..50 by @style.width {
-    end = first + @style.width
-    text += @line(
-      "{first / 10}{marks[first % 10 / @style.width]}",
-      (stall, is_left) => {
-        var digits = stall.on_rows.filter(steps => first <= steps < end).map(steps => steps % 10)
-        if slip is some(stray) and stray.is_left == is_left and first <= stray.on < end {
-          digits.push(stray.quote % 10)
-        }
-
-        digits.sorted().map(digit => "{digit}")
-      },
-      if @is_spaced { " " } else { "" },
-    )
-  }
-
-  text + @line("HI", (stall, _) => stall.high.map(steps => @price_text(steps)), ", ")
 }
 
 fn Collected.market(self, name: Str, stall: Stall) -> Market {
