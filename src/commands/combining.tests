@@ -28,6 +28,16 @@ test "plots in cedis/kg are combined, however they write the cedi" with scenario
   })
 }
 
+test "a plot in another unit is refused, beside the first plot's unit" with scenarios {
+  with_tool(() => {
+    scenarios.write_file("a.txt", "Key: 4 | 5 = GH₵45/kg\n | Ho\n4 | 1\n")
+    scenarios.write_file("b.txt", "Key: 4 | 5 = 45 cedis/kg\n | Ho\n4 | 3\n")
+    scenarios.write_file("c.txt", "Key: 4 | 5 = 4.5 pesewas/kg\n | Ho\n4 | 5\n")
+    expect run_command("compare a.txt b.txt c.txt")
+      == refused("the keys' units differ: a.txt has `GH₵ /kg`, but c.txt has `pesewas/kg`")
+  })
+}
+
 test "redrawn weeks hold the prices that a simple model expects" (first: Quoted, second: Quoted)
     with scenarios {
   step = if first.in_tens or second.in_tens { 10 } else { 1 }

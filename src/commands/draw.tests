@@ -113,6 +113,31 @@ test "a market that's left out doesn't set the precision of a list" with scenari
   })
 }
 
+test "draw puts two chosen markets in order, with a gap, an extreme and a cut" with scenarios {
+  with_tool(() => {
+    scenarios.write_file(
+      "list.csv",
+      "market,price\nMakola,41\nHo,40.25\nMakola,42.5\nWa,172\nMakola,44\nMakola,45\nWa,175\n"
+        + "Makola,400\n",
+    )
+    drawn = run_command("draw list.csv -m wa -m Makola --precision 1 --split whole")
+    expect drawn.exit_code == 0 and drawn.stderr.contains("list.csv, Makola: 42.5 to 42")
+    expect drawn.stdout == """
+      Key: 2 | 4 | 5 = 42 and 45
+
+       Wa |     | Makola
+          |   4 | 1 2 4 5
+            ...
+      5 2 |  17 |
+          |  HI | 400
+
+      Note: Cutting list.csv from steps of 0.1 to steps of 1 changes 1 of the 7 prices chosen from it.
+      Note: list.csv, Makola: 42.5 to 42
+
+      """
+  })
+}
+
 // Returns what's said of a loss, without the words that tell whether it counts the whole list.
 fn without_scope(output: Str) -> Text {
   output.replace(" chosen from it.", ".").replace(" of the ", " of its ")

@@ -57,6 +57,35 @@ test "trend pools a week's plots, and lists the markets in the order of --market
   })
 }
 
+test "a change that rounds to no percent keeps its sign, and the CSV only a minus" with scenarios {
+  with_tool(() => {
+    weeks = [("2026-12-08", "1"), ("2026-12-15", "0 1"), ("2026-12-22", "1")]
+    files = write_plots(weeks.map(((day, leaves)) => {
+      "Date: {day}\nKey: 200 | 5 = 2005 cedis per bag\n | Ho\n200 | {leaves}\n"
+    }))
+
+    report = """
+      Market  Week        Quotes  Median  Change  Percent
+      Ho      2026-12-07       1    2001
+      Ho      2026-12-14       2  2000.5    -0.5    -0.0%
+      Ho      2026-12-21       1    2001    +0.5    +0.0%
+
+      At Ho the median went from 2001 to 2001 cedis per bag (0.0%).
+
+      """
+    expect run_command("trend {files}") == CommandResult { stdout: report }
+
+    listed = """
+      market,week,quotes,median,change,percent,unit,remarks
+      Ho,2026-12-07,1,2001,,,cedis per bag,
+      Ho,2026-12-14,2,2000.5,-0.5,-0.0,cedis per bag,
+      Ho,2026-12-21,1,2001,0.5,0.0,cedis per bag,
+
+      """
+    expect run_command("trend --csv {files}") == CommandResult { stdout: listed }
+  })
+}
+
 test "trend chooses markets, cuts prices and keeps notes as compare does" with scenarios {
   with_dated_plots(() => {
     scenarios.write_file("yeji.txt", "Key: 4 | 5 = 45 cedis per kg\n | Yeji\n4 | 1\n")

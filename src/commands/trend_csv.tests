@@ -182,6 +182,43 @@ test "trend --csv remarks on a cut from an earlier redraw, after the doubts" wit
   })
 }
 
+test "trend --csv gives a doubt, a kept cut and new cuts in turn, to a name with a comma"
+    with scenarios {
+  with_tool(() => {
+    scenarios.write_file(
+      "kept.txt",
+      """
+        Date: 2026-12-08
+        Key: 2 | 4 | 5 = 42 and 45 cedis
+        Makola, Accra | | Accra
+        4 | 4 | 0
+         | 5 | 0
+        Note: Cutting tue, am.txt from steps of 0.1 to steps of 1 changes 1 of its 3 prices.
+        Note: tue, am.txt, Makola, Accra: 44.8 to 44
+        Note: Monday, Accra: 40 to 50
+        """,
+    )
+    scenarios.write_file(
+      "thu.txt",
+      "Date: 2026-12-10\nKey: 4 | 5 = 45 cedis\n | Makola, Accra\n5 | 7 0\n",
+    )
+    remarks = [
+      "thu.txt:4, Makola, Accra: 50 is written after 57, so one of them may belong on another row.",
+      "Cut in tue, am.txt, Makola, Accra: 44.8 to 44.",
+      "Cut in kept.txt, Makola, Accra: 44 to 40.",
+      "Cut in thu.txt, Makola, Accra: 57 to 50.",
+    ]
+    listed = run_command("trend --csv --precision 10 kept.txt thu.txt")
+    expect listed.exit_code == 0 and listed.stderr.contains("thu.txt:4: warning")
+    expect listed.stdout == """
+      {csv_heading}
+      "Makola, Accra",2026-12-07,3,50,,,cedis,"{remarks.join(" ")}"
+      Accra,2026-12-07,2,45,,,cedis,
+
+      """
+  })
+}
+
 test "a row lists each of its own cuts, and no other, however often its plots were redrawn" (
   pile: Pile,
   is_cut_further: Bool,
