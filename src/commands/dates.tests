@@ -3,7 +3,7 @@ import server/scenarios { CommandResult, run_command }
 import ../main {
   last_line, refused, two_weeks, week, with_dated_plots, with_tool, write_dated, write_plots,
 }
-import ../models/model { Choice, Town, Trips, clashes, date_after }
+import ../models/model { Choice, DayCount, Plot, Town, Trip, Trips, clashes, date_after }
 
 test "redraw keeps its plots' dates, just above the key" with scenarios {
   with_dated_plots(() => {
@@ -103,10 +103,7 @@ test "all of a redrawn plot's dates count for all of its markets" with scenarios
   })
 }
 
-test "a known day never counts twice, however often its quotes are redrawn" (
-  trips: Trips,
-  choice: Choice,
-) with scenarios {
+fn check_redrawn_days(trips: [Trip], choice: Choice) {
   plots = trips.map(trip => trip.plot)
   givers = trips.filter(trip => not trip.towns(choice).is_empty())
   towns = Town.all.filter(town => choice.has(town) and plots.any(plot => plot.has(town)))
@@ -137,4 +134,17 @@ test "a known day never counts twice, however often its quotes are redrawn" (
       }
     }
   })
+}
+
+test "a known day never counts twice, however often its quotes are redrawn" (
+  trips: Trips,
+  choice: Choice,
+) with scenarios {
+  check_redrawn_days(trips, choice)
+}
+
+// The plots above seldom clash.
+test "a plot and its copy are never redrawn as one" (plot: Plot, day: DayCount) with scenarios {
+  trip = Trip { plot, days: [some(day)] }
+  check_redrawn_days([trip, trip], Choice { towns: [] })
 }
