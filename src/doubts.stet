@@ -1,11 +1,10 @@
 // Keeps the warnings about digits out of order on record, since a redrawn plot is sorted.
-import ./survey { Doubt, Market, Source }
-
-const advice = "so one of them may belong on another row."
+import ./survey { Market, Source }
+import ./wording
 
 pub spec fn notes_every_doubt(notes: [Text], source: Source) -> Bool {
   every market in source.quotes.markets {
-    every doubt in market.doubts { notes.has(wording(source, market, doubt)) }
+    every doubt in market.doubts { notes.has(wording.doubt(source, market, doubt)) }
   }
 }
 
@@ -20,37 +19,28 @@ pub fn describe(source: Source) -> List<Text> {
   claim result.size == source.quotes.markets.sum(market => market.doubts.size)
 
   notes = source.quotes.markets.flat_map(market => {
-    market.doubts.map(doubt => (doubt.line, wording(source, market, doubt)))
+    market.doubts.map(doubt => (doubt.line, wording.doubt(source, market, doubt)))
   })
 
   prove every market in source.quotes.markets {
-    every doubt in market.doubts { notes.has((doubt.line, wording(source, market, doubt))) }
+    every doubt in market.doubts {
+      notes.has((doubt.line, wording.doubt(source, market, doubt)))
+    }
   }
 
   notes.sorted_by(note => note.0).map(note => note.1)
 }
 
-// Returns the notes of doubt about one of a plot's markets. Those that it has kept from before it
-// was redrawn come first.
-pub fn about(source: Source, market: Market) -> List<Text> {
-  claim every doubt in market.doubts { result.has(wording(source, market, doubt)) }
+// Returns the notes for one market's doubts.
+pub fn describe_market(source: Source, market: Market) -> List<Text> {
+  claim every doubt in market.doubts { result.has(wording.doubt(source, market, doubt)) }
 
-  kept =
-    source.quotes.notes.filter(note => doubted_name(note) is some(name) and market.is_named(name))
-  kept + market.doubts.map(doubt => wording(source, market, doubt))
+  market.doubts.map(doubt => wording.doubt(source, market, doubt))
 }
 
-// Returns the market in a note that `wording` wrote, and none for any other note. It's read from
-// the end, since a file's name can have a colon, and a market's can't.
-fn doubted_name(note: Str) -> Str? {
-  if not note.ends_with(advice) { return none }
-  (place, _) = note.cut_last(':')
-  line_and_name = try place.cut_last(':').1
-  line_and_name.cut_text(", ").1
-}
-
-fn wording(source: Source, market: Market, doubt: Doubt) -> Text {
-  precision = source.quotes.precision
-  "{source.name}:{doubt.line}, {market.name}: {precision.show(doubt.outer)} is written after "
-    + "{precision.show(doubt.inner)}, {advice}"
+// Returns the doubts that a redrawn plot has kept as notes about one of its markets.
+pub fn kept_about(source: Source, market: Market) -> List<Text> {
+  source.quotes.notes.filter(note => {
+    wording.doubted_name(note) is some(name) and market.is_named(name)
+  })
 }

@@ -4,6 +4,7 @@ import ./leaves
 import ./price { Digit }
 import ./sheet { Row }
 import ./split { Notation, Split }
+import ./wording
 
 part proofs/placement
 
@@ -268,8 +269,7 @@ pub fn check_order(rows: [Row], edit findings: Findings) {
       (inner, outer) = first_drop(row.leaves[at]) else continue
       findings.add_warning(
         row.line,
-        "reading outward on the {side.name}, {outer} comes after {inner}: "
-          + "one of them may belong on another row",
+        "reading outward on the {side.name}, {outer} comes after {inner}: {wording.advice}",
       )
     }
   }

@@ -68,7 +68,11 @@ fn Note.sentence(self) -> Text {
 
 // Returns the notes on one market of a plot, whose prices are to be cut to `precision`.
 fn notes_on(source: Source, market: Market, precision: Precision) -> List<Note> {
-  claim every text in doubts.about(source, market) { result.has(Note { topic: :doubt, text }) }
+  claim every text in doubts.kept_about(source, market) { result.has(Note { topic: :doubt, text }) }
+  claim every text in doubts.describe_market(source, market) {
+    result.has(Note { topic: :doubt, text })
+  }
+
   claim every text in loss.kept_about(source, market) {
     result.has(Note { topic: :kept_cut, text })
   }
@@ -80,7 +84,8 @@ fn notes_on(source: Source, market: Market, precision: Precision) -> List<Note> 
     result.has(Note { topic: :new_cut, text })
   }
 
-  doubts.about(source, market).map(text => Note { topic: :doubt, text })
+  doubts.kept_about(source, market).map(text => Note { topic: :doubt, text })
+    + doubts.describe_market(source, market).map(text => Note { topic: :doubt, text })
     + loss.kept_about(source, market).map(text => Note { topic: :kept_cut, text })
     + loss.describe_market(source, market, precision).map(text => Note { topic: :new_cut, text })
 }

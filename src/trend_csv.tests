@@ -1,7 +1,8 @@
 import ./combine
 import ./helpers { market_of, precision_of, source_of }
+import ./price
 import ./price_list
-import ./survey { Market }
+import ./survey { Doubt, Market }
 
 fn written(sources: [Source]) -> Text {
   pooled = combine.combine(sources, none).quotes
@@ -84,6 +85,13 @@ test "a doubt is remarked on in the row that has its prices, and other notes in 
     Wa,2026-12-21,2,44.5,0,0.0,,over 2 weeks
 
     """
+}
+
+test "a plot's kept doubts come before those in its digits" {
+  (inner, outer) = (price.read("47"), price.read("42"))
+  ho = Market { ..market_of("Ho", "42 47"), doubts: [Doubt { line: 3, inner, outer }] }
+  plot = source_of("new", [ho], days: "2026-12-08", notes: [doubt_at("Ho")])
+  expect remarks_in([plot]) == ["{doubt_at("Ho")} {doubt_at("Ho").replace("old:", "new:")}"]
 }
 
 // Returns what a redraw leaves of a plot in steps of 0.1, once it's cut to whole cedis.
