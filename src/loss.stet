@@ -1,6 +1,7 @@
 // Says what detail is lost when prices are cut to a coarser precision.
 import ./price { Precision, Price }
 import ./survey { Market, Source }
+import ./wording
 
 part proofs/loss
 
@@ -17,8 +18,8 @@ spec fn lists_market(lines: [Text], source: Source, market: Market, coarser: Pre
     if coarser.cut(quote) != quote {
       mentions(
         lines,
-        heading(source, market),
-        wording(source, coarser, quote, market.prices.count(other => other == quote)),
+        wording.heading(source, market),
+        wording.change(source, coarser, quote, market.prices.count(other => other == quote)),
       )
     }
   }
@@ -35,13 +36,13 @@ pub fn describe(source: Source, coarser: Precision) -> List<Text> {
 
   // The summary counts the quotes that change.
   claim if source.quotes.precision != coarser {
-    result[0] == summary(source, coarser, count_changed(source.quotes.markets, coarser))
+    result[0] == wording.summary(source, coarser, count_changed(source.quotes.markets, coarser))
   }
 
   if source.quotes.precision == coarser { return [] }
 
   markets = source.quotes.markets
-  var lines = [summary(source, coarser, count_changed(markets, coarser))].list()
+  var lines = [wording.summary(source, coarser, count_changed(markets, coarser))].list()
   for at, market in markets {
     invariant every earlier in markets[..at] { lists_market(lines, source, earlier, coarser) }
 
@@ -66,53 +67,8 @@ pub fn describe_market(source: Source, market: Market, coarser: Precision) -> Li
 
   changes = changed_prices(market.prices, coarser)
     .entry_list()
-    .map(change => wording(source, coarser, change.key, change.value))
-  wrap(heading(source, market), changes)
-}
-
-// Returns the lines of changes that a redrawn plot has kept as notes about one of its markets. A
-// note outlives a market that's left out, so it only counts while one of its prices is still there.
-pub fn kept_about(source: Source, market: Market) -> List<Text> {
-  prices = Set.of(market.prices)
-  var kept = List<Text>(), latest_summary = ""
-  for note in source.quotes.notes {
-    if note.starts_with("Cutting ") and note.ends_with(".") { latest_summary = note }
-
-    // A file's name can have a colon, and a market's can't.
-    (place, some(changes)) = note.cut_last(':') else continue
-    remains = changes.split(',').filter_map(change => price_after(change, source.quotes.precision))
-    if remains.any(quote => prices.has(quote)) and names_market(place, latest_summary, market) {
-      kept.push(note)
-    }
-  }
-
-  kept
-}
-
-// Returns what's left at `precision` of the price in a change that `wording` wrote. It's none for
-// any other words, such as the range "40 to 45".
-fn price_after(change: Str, precision: Precision) -> Price? {
-  words = change.words().list()
-  if words is not [_, "to", _] | [_, "to", _, _, "times)"] { return none }
-  (from, to) = (try price.parse(words[0]), try price.parse(words[2]))
-  if to < from and precision.cut(to) == precision.cut(from) { precision.cut(to) } else { none }
-}
-
-// Whether `place`, from a `heading`, names this market. The file's name and the market's can both
-// have commas, so the summary above it says where the file's ends. Without one, any comma may.
-fn names_market(place: Str, summary_above: Str, market: Market) -> Bool {
-  pieces = place.split_text(", ")
-  readings = List.filled_by(pieces.size - 1, at => {
-    (pieces[..=at].join(", "), pieces[at + 1..].join(", "))
-  })
-
-  for (file, name) in readings {
-    if summary_above.starts_with(survey.tidy("Cutting {file} from steps of")) {
-      return market.is_named(name)
-    }
-  }
-
-  readings.any(((_, name)) => market.is_named(name))
+    .map(change => wording.change(source, coarser, change.key, change.value))
+  wrap(wording.heading(source, market), changes)
 }
 
 // Puts a few changes on each line.
@@ -122,31 +78,10 @@ fn wrap(start: Str, changes: [Text]) -> List<Text> {
 
   var lines = List<Text>()
   for first in 0..changes.size by changes_per_line {
-    lines.push(line_of(start, changes[first..].first_items(changes_per_line)))
+    lines.push(wording.cut_line(start, changes[first..].first_items(changes_per_line)))
   }
 
   lines
-}
-
-fn line_of(start: Str, changes: [Text]) -> Text {
-  claim result.starts_with(start) and every change in changes { result.contains(change) }
-
-  proof joined_contains_each(start, changes, ", ")
-  "{start}{changes.join(", ")}"
-}
-
-fn summary(source: Source, coarser: Precision, changed: Int) -> Text {
-  prices = source.quotes.size().with_noun("price", "prices")
-  counted = if source.is_partial { "the {prices} chosen from it" } else { "its {prices}" }
-  "Cutting {source.name} from steps of {source.quotes.precision} to steps of {coarser} "
-    + "changes {changed} of {counted}."
-}
-
-fn heading(source: Source, market: Market) -> Text { "{source.name}, {market.name}: " }
-
-fn wording(source: Source, coarser: Precision, quote: Price, times: Int) -> Text {
-  repeats = if times > 1 { " ({times} times)" } else { "" }
-  "{source.quotes.precision.show(quote)} to {coarser.show(coarser.cut(quote))}{repeats}"
 }
 
 // Counts the quotes of each price that cutting would change.
@@ -166,4 +101,28 @@ fn changed_prices(prices: [Price], coarser: Precision) -> Map<Price, Int> {
   }
 
   counts
+}
+
+// Returns the lines of changes that a redrawn plot has kept as notes about one of its markets. A
+// note outlives a market that's left out, so it only counts while one of its prices is still there.
+pub fn kept_about(source: Source, market: Market) -> List<Text> {
+  prices = Set.of(market.prices)
+  var kept = List<Text>(), latest_summary = ""
+  for note in source.quotes.notes {
+    if wording.is_summary(note) { latest_summary = note }
+    line = wording.read_cut_line(note) else continue
+    is_still_there = line.changes.any(((from, to)) => {
+      price_after(from, to, source.quotes.precision) is some(quote) and prices.has(quote)
+    })
+
+    if is_still_there and line.is_about(market, latest_summary) { kept.push(note) }
+  }
+
+  kept
+}
+
+// Returns what's left at `precision` of a price that was cut. It's none for two prices that can't
+// be from a cut, such as the range "40 to 45".
+fn price_after(from: Price, to: Price, precision: Precision) -> Price? {
+  if to < from and precision.cut(to) == precision.cut(from) { precision.cut(to) } else { none }
 }
