@@ -47,7 +47,6 @@ pub data Sheet {
   names: List<Text> = [],  // The heading decides whether there are one or two, or else the key.
   rows: List<Row> = [],
   extremes: List<Extremes> = [],
-  settings_seen: List<Setting> = [],
 }
 
 // Whether each row has leaves for each market, and for no other.
@@ -62,14 +61,22 @@ spec fn Sheet.has_known_columns(self) -> Bool {
   }
 }
 
-// Whether the key has been read, if its line has been seen.
-spec fn Sheet.has_seen_key(self) -> Bool { @key is not none or not @settings_seen.has(:key) }
-
 // The lines of the form "Name: value".
-pub type Setting = title | date | key | order | note
+type Setting = title | date | key | order | note
 
 // A line with a bar, which is a heading, a row or a row of extremes.
-type Columns { line: Int, text: Text }
+type BarLine { line: Int, text: Text }
+
+// A sheet whose lines with bars are still to be read. They have to match the key, which may come
+// after them.
+type Draft {
+  sheet: Sheet = Sheet {},
+  settings_seen: List<Setting> = [],
+  bar_lines: List<BarLine> = [],
+}
+
+// Whether the key has been read, if its line has been seen.
+spec fn Draft.has_seen_key(self) -> Bool { @sheet.key is not none or not @settings_seen.has(:key) }
 
 // Reads every line that it can, and adds a finding for each of the others.
 pub fn read(text: Str, edit findings: Findings) -> Sheet {
@@ -77,37 +84,46 @@ pub fn read(text: Str, edit findings: Findings) -> Sheet {
   claim result.key is not none or findings.has_errors()
   claim findings.error_count() >= (old findings).error_count()
 
-  var sheet = Sheet {}, put_aside = List<Columns>()
-  unified = survey.unify_line_breaks(text)
-  for index, line in unified.lines() {
+  draft = read_draft(text, edit findings)
+  var sheet = take draft.sheet
+  for bar_line in draft.bar_lines {
     invariant findings.error_count() >= (old findings).error_count()
-    invariant sheet.has_seen_key() or findings.has_errors()
+    invariant sheet.key is not none or findings.has_errors()
 
-    sheet.read_line(index + 1, survey.tidy(line), edit put_aside) catch mistake {
-      findings.add_error(index + 1, mistake.message)
+    sheet.read_columns(bar_line.line, bar_line.text) catch mistake {
+      findings.add_error(bar_line.line, mistake.message)
     }
-  }
-
-  // The rows have to match the key, which may come after them.
-  for columns in put_aside {
-    invariant findings.error_count() >= (old findings).error_count()
-    invariant sheet.has_seen_key() or findings.has_errors()
-
-    sheet.read_columns(columns.line, columns.text) catch mistake {
-      findings.add_error(columns.line, mistake.message)
-    }
-  }
-
-  if not sheet.settings_seen.has(:key) {
-    findings.add_error(none, "there's no key, such as `Key: 4 | 5 = 4.5 cedis`")
   }
 
   if sheet.names.is_empty() { sheet.names = [survey.unnamed] }
   sheet
 }
 
-fn Sheet.read_line(edit self, line: Int, take text: Text, edit put_aside: List<Columns>) {
-  claim @names == old @names and @rows == old @rows
+fn read_draft(text: Str, edit findings: Findings) -> Draft {
+  claim result.sheet.names.is_empty() and result.sheet.rows.is_empty()
+  claim result.sheet.key is not none or findings.has_errors()
+  claim findings.error_count() >= (old findings).error_count()
+
+  var draft = Draft {}
+  unified = survey.unify_line_breaks(text)
+  for index, line in unified.lines() {
+    invariant findings.error_count() >= (old findings).error_count()
+    invariant draft.has_seen_key() or findings.has_errors()
+
+    draft.read_line(index + 1, survey.tidy(line)) catch mistake {
+      findings.add_error(index + 1, mistake.message)
+    }
+  }
+
+  if not draft.settings_seen.has(:key) {
+    findings.add_error(none, "there's no key, such as `Key: 4 | 5 = 4.5 cedis`")
+  }
+
+  draft
+}
+
+fn Draft.read_line(edit self, line: Int, take text: Text) {
+  claim @sheet.names == old @sheet.names and @sheet.rows == old @sheet.rows
   claim if succeeds and (old self).has_seen_key() { @has_seen_key() }
 
   if text.is_empty() or text == gap or text.starts_with("#") { return }
@@ -120,37 +136,37 @@ fn Sheet.read_line(edit self, line: Int, take text: Text, edit put_aside: List<C
   if after_colon is some(value) and Setting.from_name(name.lower_ascii()) is some(setting) {
     @read_setting(setting, value.trim())
   } else if after_colon is some(listed) and end_named(name) is some(end) {
-    @extremes.push(Extremes { line, end, prices: [read_prices(listed)] })
+    @sheet.extremes.push(Extremes { line, end, prices: [read_prices(listed)] })
   } else if text.has('|') {
-    put_aside.push(Columns { line, text })
+    @bar_lines.push(BarLine { line, text })
   } else {
     fail Mistake { message: "expected a row such as `4 | 0 2 5`, or a line such as `Key: …`" }
   }
 }
 
-fn Sheet.read_setting(edit self, setting: Setting, value: Str) {
+fn Draft.read_setting(edit self, setting: Setting, value: Str) {
   if setting != :note and @settings_seen.has(setting) {
     fail Mistake { message: "this is a second {setting.name}: give each plot its own file" }
   }
 
   _ = @settings_seen.push_unique(setting)
   match setting {
-    :title => @title = value
-    :date => @dates = dates.read(value)
-    :key => @key = key.read(value)
-    :order => @is_sorted = match value.lower_ascii() {
+    :title => @sheet.title = value
+    :date => @sheet.dates = dates.read(value)
+    :key => @sheet.key = key.read(value)
+    :order => @sheet.is_sorted = match value.lower_ascii() {
       "sorted" => true
       "unsorted" => false
       else => fail Mistake { message: "the order is either `sorted` or `unsorted`" }
     }
-    :note => @notes.push(value)
+    :note => @sheet.notes.push(value)
   }
 }
 
 fn Sheet.read_columns(edit self, line: Int, text: Str) {
   claim if (old self).has_even_rows() { @has_even_rows() }
   claim if (old self).has_known_columns() { @has_known_columns() }
-  claim @key == old @key and @settings_seen == old @settings_seen
+  claim @key == old @key
 
   var cells = text.split('|').map(cell => cell.trim())
   if cells.size > 3 {
