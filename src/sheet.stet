@@ -61,6 +61,14 @@ spec fn Sheet.has_known_columns(self) -> Bool {
   }
 }
 
+// Whether there's a market for each of the key's bars, if the markets are known and have no
+// heading.
+spec fn Sheet.has_names_for_key(self) -> Bool {
+  if not @has_heading and @key is some(found) {
+    @names.size == 0 or @names.size == found.bar_count()
+  }
+}
+
 // The lines of the form "Name: value".
 type Setting = title | date | key | order | note
 
@@ -90,7 +98,7 @@ pub fn read(text: Str, edit findings: Findings) -> Sheet {
     invariant findings.error_count() >= (old findings).error_count()
     invariant sheet.key is not none or findings.has_errors()
 
-    sheet.read_columns(bar_line.line, bar_line.text) catch mistake {
+    sheet.read_bar_line(bar_line.line, bar_line.text) catch mistake {
       findings.add_error(bar_line.line, mistake.message)
     }
   }
@@ -163,54 +171,80 @@ fn Draft.read_setting(edit self, setting: Setting, value: Str) {
   }
 }
 
-fn Sheet.read_columns(edit self, line: Int, text: Str) {
-  claim if (old self).has_even_rows() { @has_even_rows() }
-  claim if (old self).has_known_columns() { @has_known_columns() }
-  claim @key == old @key
+// A line that has been split at its bars. It has a cell for each bar, and so for each market.
+type Columns { center: Str, cells: List<Str>, end: End? } where 1 <= cells.size <= 2
 
+// A line's own faults are found here, before it's compared with the key or the heading. So
+// `95 | High |` gets the advice on `High`, however many bars the plot's rows need.
+fn split_columns(text: Str) -> Columns {
   var cells = text.split('|').map(cell => cell.trim())
   if cells.size > 3 {
     fail Mistake { message: "a row has one bar, or two if it's back to back" }
   }
 
   center = cells.remove(cells.size - 2)
-  listed_at = end_named(center)
-
-  // Bare bars may stand at the top, but they don't show which column has the stems.
-  is_top = @names.is_empty() and center.lower_ascii() is "" | "stem"
-  if is_top and text.bytes.any(byte => byte is not '|' | ' ') { @has_heading = true }
-  if not @has_heading and @key is some(found) and cells.size != found.bar_count() {
-    fail Mistake {
-      message: "{needs_bars(found.bar_count())}, like its key: make them match, or add a heading",
-    }
-  }
-
-  if @names.is_empty() {
-    @names = if cells.size == 1 { [survey.unnamed] } else { ["Left", "Right"] }
-    if is_top { return @read_heading(center, cells) }
-  }
-
-  if cells.size != @names.size { fail Mistake { message: needs_bars(@names.size) } }
-
-  match listed_at {
-    some(end) => @extremes.push(Extremes { line, end, prices: cells.map(read_prices) })
-    none => @read_row(line, center, cells)
-  }
+  Columns { center, cells, end: end_named(center) }
 }
 
-fn needs_bars(count: Int) -> Text {
-  "every row of this plot needs {count.with_noun("bar", "bars")}"
+// Bare bars may stand at the top, but they don't show which column has the stems.
+fn Columns.is_bare(self) -> Bool { @center.is_empty() and @cells.all(cell => cell.is_empty()) }
+
+fn Columns.is_heading(self) -> Bool { @center.lower_ascii() is "" | "stem" and not @is_bare() }
+
+fn Columns.default_names(self) -> List<Text> {
+  if @cells.size == 1 { [survey.unnamed] } else { ["Left", "Right"] }
 }
 
-fn Sheet.read_heading(edit self, center: Str, cells: [Str]) {
-  for at, cell in cells {
-    is_caption = not center.is_empty() and cell.lower_ascii() is "leaf" | "leaves"
+fn Sheet.read_bar_line(edit self, line: Int, text: Str) {
+  claim if (old self).has_even_rows() { @has_even_rows() }
+  claim if (old self).has_known_columns() and (old self).has_names_for_key() {
+    @has_known_columns() and @has_names_for_key()
+  }
+
+  claim @key == old @key
+
+  columns = split_columns(text)
+  if @names.is_empty() { @read_top(line, columns) } else { @read_quotes(line, columns) }
+}
+
+// The top line names the markets. If it doesn't match the key, the next line takes its place.
+fn Sheet.read_top(edit self, line: Int, columns: Columns) {
+  if columns.is_heading() { return @read_heading(columns) }
+  if @key is some(found) { @check_bars(columns, found.bar_count()) }
+  @names = columns.default_names()
+  if not columns.is_bare() { @read_quotes(line, columns) }
+}
+
+fn Sheet.read_heading(edit self, columns: Columns) {
+  @has_heading = true
+  @names = columns.default_names()
+  for at, cell in columns.cells {
+    is_caption = not columns.center.is_empty() and cell.lower_ascii() is "leaf" | "leaves"
     if not cell.is_empty() and not is_caption { @names[at] = survey.read_name(cell) }
   }
 
   if @names is [left, right] and survey.name_key(left) == survey.name_key(right) {
     fail Mistake { message: "both markets are called {left}" }
   }
+}
+
+// Reads a row of leaves or of extremes, once the markets are known.
+fn Sheet.read_quotes(edit self, line: Int, columns: Columns) {
+  @check_bars(columns, @names.size)
+  match columns.end {
+    some(end) => @extremes.push(Extremes { line, end, prices: columns.cells.map(read_prices) })
+    none => @read_row(line, columns.center, columns.cells)
+  }
+}
+
+fn Sheet.check_bars(self, columns: Columns, needed: Int) {
+  if columns.cells.size == needed { return }
+  var message = "every row of this plot needs {needed.with_noun("bar", "bars")}"
+  if not @has_heading and @key is not none {
+    message += ", like its key: make them match, or add a heading"
+  }
+
+  fail Mistake { message }
 }
 
 fn Sheet.read_row(edit self, line: Int, center: Str, cells: [Str]) {
