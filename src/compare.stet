@@ -1,6 +1,6 @@
 // Compares markets by their medians.
 import unicode
-import ./price { Price }
+import ./price { Precision, Price }
 import ./survey { Market, Survey }
 
 // It has one more place than a price, so the point halfway between two prices is exact.
@@ -67,7 +67,7 @@ fn tabulate(ranking: [Standing], quotes: Survey) -> Text {
       own.name,
       "{own.sorted.size}",
       quotes.precision.show(own.sorted[0]),
-      quotes.precision.trim_zeros(own.median.text()),
+      show(own.median, quotes.precision),
       quotes.precision.show(own.sorted[own.sorted.size - 1]),
     ])
   }
@@ -87,6 +87,9 @@ fn verdict(ranking: [Standing], quotes: Survey) -> Text {
   text
 }
 
+// Writes a median, or a difference of two, with the plots' decimal places, or more if it has them.
+pub fn show(amount: Median, precision: Precision) -> Text { precision.trim_zeros(amount.text()) }
+
 pub fn with_unit(amount: Median, quotes: Survey) -> Text {
-  "{quotes.precision.trim_zeros(amount.text())} {quotes.unit}".trim_end()
+  "{show(amount, quotes.precision)} {quotes.unit}".trim_end()
 }

@@ -18,7 +18,7 @@ test "a percent has one decimal, with halves going away from zero, and the chang
     ("0.0000005", "99999999999.999999", "+19999999999999999700.0%"),
     ("99999999999.999999", "0.0000005", "-100.0%"),
   )
-  expect percent(median_from(from), median_from(to)) == shown
+  expect change_between(median_from(from), median_from(to)).marked_percent() == shown
 }
 
 fn week_of(monday: Str, prices: Str) -> Week {

@@ -1,6 +1,7 @@
 // A trend's rows as CSV, for a spreadsheet.
 import csv
 import time { Date }
+import ./compare
 import ./doubts
 import ./loss
 import ./price { Precision }
@@ -25,14 +26,14 @@ pub fn write(markets: [Series], quotes: Survey, sources: [Source]) -> Text {
   noted = notes_by_row(sources, quotes.precision)
   unit = text_cell(quotes.unit)
   var text = joined(heading)
-  for row in trend.rows(markets, quotes) {
+  for row in trend.rows(markets) {
     text += joined([
       text_cell(row.market),
       "{row.monday}",
       "{row.count}",
-      row.median,
-      number_cell(row.change),
-      number_cell(row.percent),
+      compare.show(row.median, quotes.precision),
+      row.change.map(change => compare.show(change.amount, quotes.precision)) else "",
+      row.change?.percent() else "",
       unit,
       text_cell(remarks(row, noted)),
     ])
@@ -51,15 +52,12 @@ fn text_cell(text: Str) -> Text {
   writer.take_text().trim_suffix("\n")
 }
 
-fn number_cell(figure: Str) -> Text {
-  if figure == trend.no_percent { "" } else { figure.trim_prefix("+").trim_suffix("%") }
-}
-
 // The file is sent on without standard error, and has no notes beneath it, so they go here.
 fn remarks(row: Row, noted: NotesByRow) -> Text {
-  notes = noted.get((survey.name_key(row.market), row.monday)) else return row.span
+  span = row.span()
+  notes = noted.get((survey.name_key(row.market), row.monday)) else return span
   sentences = notes.sorted_by(note => Int(note.topic)).map(note => note.sentence()).join(" ")
-  if row.span.is_empty() { sentences } else { "{row.span}; {sentences}" }
+  if span.is_empty() { sentences } else { "{span}; {sentences}" }
 }
 
 fn Note.sentence(self) -> Text {
