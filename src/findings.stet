@@ -3,6 +3,9 @@
 // The failure of anything that reads a piece of one line.
 pub data Mistake { message: Text }
 
+// Why plots that were read can't be used as they were asked to be. Each detail is a further line.
+pub data Refusal { message: Text, details: List<Text> = [] }
+
 // An error leaves a price in doubt. After a warning, the plot can still be read as it's written.
 pub type Severity = error | warning
 

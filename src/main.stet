@@ -5,12 +5,13 @@ import printf
 import ./combine
 import ./compare
 import ./dates { Dates }
-import ./findings { Findings }
+import ./findings { Findings, Refusal }
 import ./key
 import ./layout
 import ./price { Precision }
 import ./price_list
 import ./reader
+import ./selection
 import ./split { Split }
 import ./survey { Source, Survey }
 import ./trend
@@ -111,7 +112,7 @@ fn stop(reason: Stop, message: Str) -> Stop {
   reason
 }
 
-fn refuse(refusal: combine.Refusal) -> Stop {
+fn refuse(refusal: Refusal) -> Stop {
   reason = stop(:refused, refusal.message)
   for line in refusal.details { tell(line) }
   reason
@@ -196,13 +197,13 @@ fn load_all(files: Files) -> List<Source> {
 fn choose(sources: [Source], names: [Text]) -> List<Source> {
   claim if succeeds {
     every source in sources {
-      if combine.omission(source, names) is some(line) { tell("stemplot: {line}") called }
+      if selection.omission(source, names) is some(line) { tell("stemplot: {line}") called }
     }
   }
 
-  chosen = combine.select(sources, names)
+  chosen = selection.select(sources, names)
   for source in sources {
-    if combine.omission(source, names) is some(line) { tell("stemplot: {line}") }
+    if selection.omission(source, names) is some(line) { tell("stemplot: {line}") }
   }
 
   chosen
@@ -212,7 +213,7 @@ fn choose(sources: [Source], names: [Text]) -> List<Source> {
 fn gather(sources: [Source], names: [Text], precision: Precision?) -> Gathered {
   // Only the order of the markets differs from what choosing and combining give.
   claim if succeeds {
-    combine.select(sources, names) returns chosen
+    selection.select(sources, names) returns chosen
       and combine.combine(chosen, precision) returns pooled
       and result.chosen == chosen
       and is_permutation(result.quotes.markets, pooled.quotes.markets)

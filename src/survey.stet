@@ -38,6 +38,10 @@ pub data Source {
   is_partial: Bool = false,  // whether some of the file's quotes have been left out
 }
 
+pub spec fn markets_of(sources: [Source]) -> [Market] {
+  sources.flat_map(source => source.quotes.markets)
+}
+
 // The name of the only market, where none is given.
 pub const unnamed = "Unnamed"
 

@@ -1,6 +1,7 @@
 // Sorts quotes by market, and by the week in which they were quoted.
 import time { Date }
-import ./combine { Refusal }
+import ./combine
+import ./findings { Refusal }
 import ./price { Precision, Price }
 import ./survey { Market, Source, Survey }
 
@@ -22,7 +23,7 @@ spec fn plots_in_week(sources: [Source], monday: Date) -> [Source] {
 // Whether a week has just the named market's quotes from that week's plots, as many times as they
 // were quoted, and cut to `precision`.
 spec fn is_week_of(week: Week, name: Str, sources: [Source], precision: Precision) -> Bool {
-  quoted = survey.quoted_at(combine.markets_of(plots_in_week(sources, week.monday)), name)
+  quoted = survey.quoted_at(survey.markets_of(plots_in_week(sources, week.monday)), name)
   is_permutation(week.prices, quoted.map(quote => precision.cut(quote)))
 }
 

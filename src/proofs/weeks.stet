@@ -64,7 +64,7 @@ proof fn plot_keeps_prices(source: Source, name: Str, monday: Date) {
 proof fn batches_keep_prices(sources: [Source], name: Str, monday: Date) {
   claim identical(
     prices_in(batches_at(sources.flat_map(source => batches_of(source)), name), monday),
-    survey.quoted_at(combine.markets_of(plots_in_week(sources, monday)), name),
+    survey.quoted_at(survey.markets_of(plots_in_week(sources, monday)), name),
   )
 
   if sources.last() is some(last) {
