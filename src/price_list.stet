@@ -2,6 +2,7 @@
 import csv
 import ./findings { Findings, Mistake }
 import ./price { Precision, Price }
+import ./selection
 import ./survey { Market, Survey }
 
 const header: List<Text> = ["market", "price"]
@@ -67,8 +68,7 @@ fn fit_precision(markets: [Market], names: [Text], coarsest: Precision) -> Preci
 
   fitting = Precision.all().filter(candidate => {
     candidate.step <= coarsest.step and markets.all(market => {
-      is_left_out = not names.is_empty() and not market.is_among(names)
-      is_left_out or market.prices.all(quote => candidate.holds(quote))
+      not selection.keeps(names, market) or market.prices.all(quote => candidate.holds(quote))
     })
   })
 

@@ -17,7 +17,12 @@ spec fn chosen_from(sources: [Source], names: [Text]) -> [Source] {
   sources.map(source => narrowed(source, names)).filter(source => source.quotes.markets.size > 0)
 }
 
-// Keeps just the named markets, and the plots that have one of them. No names means every market.
+// No names means every market.
+fn keeps_all(names: [Text]) -> Bool { names.is_empty() }
+
+pub fn keeps(names: [Text], market: Market) -> Bool { keeps_all(names) or market.is_among(names) }
+
+// Keeps just the named markets, and the plots that have one of them.
 pub fn select(sources: [Source], names: [Text]) -> List<Source> {
   // It's refused just when a name is in none of the plots.
   claim fails == names.any(
@@ -37,7 +42,7 @@ pub fn select(sources: [Source], names: [Text]) -> List<Source> {
     result == if names.is_empty() { sources } else { chosen_from(sources, names) }
   }
 
-  if names.is_empty() { return sources }
+  if keeps_all(names) { return sources }
   for name in names {
     if not sources.any(source => source.quotes.markets.any(market => market.is_named(name))) {
       fail Refusal { message: "there's no market called `{name}`" }
