@@ -16,8 +16,8 @@ pub data Combined { quotes: Survey, losses: List<Text> }
 // Whether `pooled` has each of the markets once, and no other. Each has its own quotes and no
 // others, as many times as they were quoted, and cut to `precision`.
 spec fn is_pool_of(pooled: [Market], markets: [Market], precision: Precision) -> Bool {
-  (every week in markets { pooled.any(market => market.is_named(week.name)) })
-    and (every market in pooled { markets.any(week => week.name == market.name) })
+  (every own in markets { pooled.any(market => market.is_named(own.name)) })
+    and (every market in pooled { markets.any(own => own.name == market.name) })
     and (every i in 0..pooled.size {
       every j in 0..i { not pooled[i].is_named(pooled[j].name) }
     })
@@ -236,32 +236,35 @@ fn pool(markets: [Market], precision: Precision) -> List<Market> {
   }
 
   by_name = markets.group_by(market => survey.name_key(market.name))
-  prove every weeks in by_name.values() {
-    weeks.size > 0
+  prove every namesakes in by_name.values() {
+    namesakes.size > 0
       and identical(
-        weeks,
-        markets.filter(market => survey.name_key(market.name) == survey.name_key(weeks[0].name)),
+        namesakes,
+        markets.filter(
+          market => survey.name_key(market.name) == survey.name_key(namesakes[0].name)
+        ),
       )
   }
 
-  by_name.values().map(weeks => Market { name: weeks[0].name, prices: merge(weeks, precision) })
+  by_name.values()
+    .map(namesakes => Market { name: namesakes[0].name, prices: merge(namesakes, precision) })
 }
 
-// Puts one market's prices from several plots in order.
-pub fn merge(weeks: [Market], precision: Precision) -> List<Price> {
+// Puts one market's prices in order. `namesakes` has that market as each of several plots gave it.
+pub fn merge(namesakes: [Market], precision: Precision) -> List<Price> {
   // Even when prices are cut, no quote is dropped or added.
-  claim result.size == weeks.sum(week => week.prices.size)
+  claim result.size == namesakes.sum(own => own.prices.size)
 
-  // Each price is one of the weeks' quotes, after cutting.
+  // Each price is one of the namesakes' quotes, after cutting.
   claim is_permutation(
     result,
-    weeks.flat_map(week => week.prices).map(quote => precision.cut(quote)),
+    namesakes.flat_map(own => own.prices).map(quote => precision.cut(quote)),
   )
 
   // If none needs cutting, each price is there as many times as it was quoted.
-  claim if weeks.flat_map(week => week.prices).all(quote => precision.holds(quote)) {
-    is_permutation(result, weeks.flat_map(week => week.prices))
+  claim if namesakes.flat_map(own => own.prices).all(quote => precision.holds(quote)) {
+    is_permutation(result, namesakes.flat_map(own => own.prices))
   }
 
-  weeks.flat_map(week => week.prices).map(quote => precision.cut(quote)).sorted()
+  namesakes.flat_map(own => own.prices).map(quote => precision.cut(quote)).sorted()
 }

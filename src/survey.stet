@@ -16,10 +16,11 @@ pub fn Market.is_among(self, names: [Text]) -> Bool { names.any(name => @is_name
 
 pub fn Market.sorted(self) -> Market { Market { ..self, prices: @prices.sorted() } }
 
-// All the prices that are listed under one name, as when each of `markets` is from some week's
-// plot.
+// All the prices that are listed under one name, as when each of `markets` is from another plot.
 pub spec fn quoted_at(markets: [Market], name: Str) -> [Price] {
-  markets.filter(market => name_key(market.name) == name_key(name)).flat_map(week => week.prices)
+  markets
+    .filter(market => name_key(market.name) == name_key(name))
+    .flat_map(market => market.prices)
 }
 
 pub data Survey {

@@ -10,8 +10,8 @@ proof fn nothing_is_cut(pooled: [Market], sources: [Source], precision: Precisio
     is_permutation(market.prices, survey.quoted_at(markets_of(sources), market.name))
   }
 
-  prove every week in markets_of(sources) {
-    every quote in week.prices { precision.holds(quote) }
+  prove every own in markets_of(sources) {
+    every quote in own.prices { precision.holds(quote) }
   }
 
   prove every market in pooled {
