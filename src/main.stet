@@ -73,6 +73,9 @@ type Words = Text where survey.is_printable(it), "can't have a control character
 // Where an input comes from, by whatever name or link it's reached.
 type Origin = standard_input | file(device: Int, inode: Int)
 
+// A file that has been read, with a line for each finding. It has no quotes if one is an error.
+type Loaded { name: Text, quotes: Survey?, findings: List<Text> }
+
 // The plots with just their chosen markets, and the pool of them all.
 type Gathered { chosen: List<Source>, quotes: Survey }
 
@@ -128,20 +131,6 @@ fn source_name(file: cli.FileOrDash) -> Text {
   if file.path() is none { "standard input" } else { printf.replace_control_chars(file.text()) }
 }
 
-// Refuses a file that's already in `seen`, and otherwise adds it.
-fn read_text(file: cli.FileOrDash, edit seen: Set<Origin>) -> Text {
-  name = source_name(file)
-  bytes = read_bytes(file, origin => {
-    if not seen.add(origin) {
-      fail stop(:refused, "{name} is given twice, which would double its quotes")
-    }
-  }) catch io.Error(e) {
-    fail stop(:cannot_read, e.unquoted())
-  }
-
-  bytes.into_text() else fail stop(:cannot_read, "{name}: it isn't UTF-8 text")
-}
-
 // Calls `admit` before it reads, since a pipe that's read again would be empty, or would wait.
 fn read_bytes(file: cli.FileOrDash, admit: fn(Origin) fails Stop) -> List<u8> {
   if file.path() is some(path) {
@@ -156,27 +145,35 @@ fn read_bytes(file: cli.FileOrDash, admit: fn(Origin) fails Stop) -> List<u8> {
   redirected.read_all()
 }
 
-// Reads a file, and reports what's wrong with it. Returns none if it has an error.
+fn admit_any(_origin: Origin) fails Stop {}
+
+// Reads a file, unless `admit` refuses where it comes from.
 fn load(
   file: cli.FileOrDash,
-  edit seen: Set<Origin>,
   read: fn(Str, edit Findings) -> Survey?,
-) -> Source? {
-  var findings = Findings()
-  quotes = read(read_text(file, edit seen), edit findings)
+  admit: fn(Origin) fails Stop = admit_any,
+) -> Loaded {
   name = source_name(file)
-  for line in findings.describe(name) { tell(line) }
-  Source { name, quotes: try quotes }
+  bytes = read_bytes(file, admit) catch io.Error(e) { fail stop(:cannot_read, e.unquoted()) }
+  text = bytes.into_text() else fail stop(:cannot_read, "{name}: it isn't UTF-8 text")
+  var findings = Findings()
+  quotes = read(text, edit findings)
+  Loaded { name, quotes, findings: findings.describe(name) }
+}
+
+// Reports what's wrong with a file, and returns none if it has an error.
+fn accept(take loaded: Loaded) -> Source? {
+  for line in loaded.findings { tell(line) }
+  Source { name: loaded.name, quotes: try loaded.quotes }
 }
 
 fn load_list(file: cli.FileOrDash, listing: Listing, options: Drawing) -> Source {
   coarsest = options.precision else Precision.ones()
-  var seen = Set<Origin>()
-  var source = load(
+  loaded = load(
     file,
-    edit seen,
     (text, edit findings) => price_list.read(text, coarsest, options.markets, edit findings),
-  ) else fail Stop.refused
+  )
+  var source = accept(loaded) else fail Stop.refused
   source.quotes.unit = survey.tidy(listing.unit else "")
   source.quotes.dates = dates.union(listing.dates)
   source
@@ -188,9 +185,18 @@ fn load_all(files: Files) -> List<Source> {
   claim if succeeds { result.size == files.size }
 
   var seen = Set<Origin>()
-  sources = files.filter_map(file => load(file, edit seen, reader.read))
+  sources = files.filter_map(file => {
+    accept(load(file, reader.read, origin => admit_once(file, origin, edit seen)))
+  })
+
   if sources.size < files.size { fail Stop.refused }
   sources
+}
+
+fn admit_once(file: cli.FileOrDash, origin: Origin, edit seen: Set<Origin>) {
+  if not seen.add(origin) {
+    fail stop(:refused, "{source_name(file)} is given twice, which would double its quotes")
+  }
 }
 
 // Keeps the named markets, and says what's left out of each plot that lacks one of them.
@@ -261,12 +267,10 @@ fn draw_plot(sources: [Source], options: Drawing) {
 fn check_plots(files: Files) {
   var is_clean = true
   for file in files {
-    var findings = Findings(), seen = Set<Origin>()
-    found = reader.read(read_text(file, edit seen), edit findings)
-    name = source_name(file)
-    for line in findings.describe(name) { print("{printf.replace_control_chars(line)}\n") }
-    if found is some(quotes) and findings.all.is_empty() {
-      print("{name}: {quotes.size().with_noun("price", "prices")}, and no mistakes found\n")
+    loaded = load(file, reader.read)
+    for line in loaded.findings { print("{printf.replace_control_chars(line)}\n") }
+    if loaded.quotes is some(quotes) and loaded.findings.is_empty() {
+      print("{loaded.name}: {quotes.size().with_noun("price", "prices")}, and no mistakes found\n")
     } else {
       is_clean = false
     }
