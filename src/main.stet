@@ -31,20 +31,25 @@ type Command =
   | redraw(plots: Files, Drawing)                 // combine plots, and draw them as one
   | draw(list: cli.FileOrDash, Drawing, Listing)  // draw a plot from a CSV list of prices
 
+// Comparing and Drawing each have their own --market, since its help differs.
 data Comparing {
-  markets: List<Text>,    // use only these markets
+  markets: List<Text>,  // use only these markets
+  cut: Cutting,
+}
+
+data Drawing {
+  markets: List<Text>,  // draw only this market. Of two, the first goes on the left
+  cut: Cutting,
+  split: Split?,  // give each stem 1, 2 or 5 rows, in place of the number that suits
+  title: Words?,  // the new plot's title
+}
+
+data Cutting {
   precision: Precision?,  // cut prices to this step, such as 1 or 0.1, and list what's lost
 }
 
 data Reporting {
   csv: Bool,  // give just the table's rows, as CSV for a spreadsheet
-}
-
-data Drawing {
-  markets: List<Text>,    // draw only this market. Of two, the first goes on the left
-  precision: Precision?,  // cut prices to this step, such as 1 or 0.1, and list what's lost
-  split: Split?,          // give each stem 1, 2 or 5 rows, in place of the number that suits
-  title: Words?,          // the new plot's title
 }
 
 data Listing {
@@ -53,17 +58,10 @@ data Listing {
 }
 
 Command is cli.Cli
-
-Comparing is cli.Cli {
-  markets as "-m --market NAME", precision as "--precision STEP"
-}
-
+Comparing is cli.Cli { markets as "-m --market NAME" }
+Drawing is cli.Cli { markets as "-m --market NAME", split as "--split" }
+Cutting is cli.Cli { precision as "--precision STEP" }
 Reporting is cli.Cli
-
-Drawing is cli.Cli {
-  markets as "-m --market NAME", precision as "--precision STEP", split as "--split"
-}
-
 Listing is cli.Cli { dates as "--date DATE" }
 
 type Files = List<cli.FileOrDash> where it.size > 0
@@ -168,7 +166,7 @@ fn accept(take loaded: Loaded) -> Source? {
 }
 
 fn load_list(file: cli.FileOrDash, listing: Listing, options: Drawing) -> Source {
-  coarsest = options.precision else Precision.ones()
+  coarsest = options.cut.precision else Precision.ones()
   loaded = load(
     file,
     (text, edit findings) => price_list.read(text, coarsest, options.markets, edit findings),
@@ -238,7 +236,7 @@ fn gather(sources: [Source], names: [Text], precision: Precision?) -> Gathered {
 }
 
 fn follow_weeks(sources: [Source], options: Comparing, reporting: Reporting) {
-  gathered = gather(sources, options.markets, options.precision)
+  gathered = gather(sources, options.markets, options.cut.precision)
   markets = weeks.follow(gathered.chosen, gathered.quotes) catch refusal { fail refuse(refusal) }
   if reporting.csv {
     print(trend_csv.write(markets, gathered.quotes, gathered.chosen))
@@ -248,7 +246,7 @@ fn follow_weeks(sources: [Source], options: Comparing, reporting: Reporting) {
 }
 
 fn draw_plot(sources: [Source], options: Drawing) {
-  var quotes = gather(sources, options.markets, options.precision).quotes
+  var quotes = gather(sources, options.markets, options.cut.precision).quotes
   if quotes.markets.size > 2 {
     names = quotes.markets.map(market => market.name).join(", ")
     fail stop(:refused, "a plot has room for two markets. Choose with --market from {names}")
@@ -284,7 +282,7 @@ fn run(command: Command) {
     :prices(file) => print(price_list.write(load_all([file])[0].quotes))
     :check(files) => check_plots(files)
     :compare(files, options) => {
-      print(compare.report(gather(load_all(files), options.markets, options.precision).quotes))
+      print(compare.report(gather(load_all(files), options.markets, options.cut.precision).quotes))
     }
     :trend(files, options, reporting) => follow_weeks(load_all(files), options, reporting)
     :redraw(files, options) => draw_plot(load_all(files), options)

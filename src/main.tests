@@ -114,6 +114,19 @@ test "a reader that goes away ends the tool with 141" with scenarios {
   })
 }
 
+test "each command's help says what --market and --precision do there" with scenarios {
+  (comparing, drawing) =
+    ("use only these markets", "draw only this market. Of two, the first goes on the left")
+  (command, market) =
+    each(("compare", comparing), ("trend", comparing), ("redraw", drawing), ("draw", drawing))
+  with_tool(() => {
+    expect run_command("{command} --help").stdout.lines()[2..4] == [
+      "  -m, --market NAME  {market} (can be repeated)",
+      "  --precision STEP   cut prices to this step, such as 1 or 0.1, and list what's lost",
+    ]
+  })
+}
+
 test "an option can't add rows to a plot, or name an impossible precision" with scenarios {
   with_tool(() => {
     expect run_command("redraw week --title 'a\n| 1 | 2'").exit_code == 2
