@@ -1,8 +1,40 @@
 # stemplot
 
-Reads and writes stem-and-leaf plots of market prices, including back-to-back plots and split rows. It recovers every quote, catches digits on the wrong row, compares markets by their medians, follows those from week to week, and redraws several weeks as one plot.
+stemplot is a command for people who collect market prices, and record them as stem-and-leaf plots. It recovers every quote from a plot, and catches digits that were put on the wrong row. It also compares markets by their medians, follows those from week to week, and redraws several weeks as one plot.
 
-Build it with `stet build`, and copy tmp/main to a folder on your PATH as `stemplot`.
+## How to read a plot
+This is examples/dec08.txt, which has one day's quotes from two markets.
+
+    Date: 2026-12-08
+    Key: 2 | 4 | 5 = 42 and 45 cedis per bucket
+
+    Makola |   | Kejetia
+     8 5 2 | 4 | 0 1 3
+       1 0 | 5 | 2
+
+The middle column holds the *stems*, which are a price's leading digits. Each digit beside a stem is a *leaf*, and stands for one quote that ends in that digit. The *key* says what they're worth, so here stem 4 with leaf 5 is 45 cedis.
+
+Each market has a side, and is read outward from the middle. So Kejetia's quotes are 40, 41, 43 and 52, and Makola's are 42, 45, 48, 50 and 51.
+
+## A first run
+Build the program from the project's top folder, and put it on your PATH as `stemplot`.
+
+    stet build
+    cp tmp/main tmp/stemplot
+    export PATH="$PWD/tmp:$PATH"
+    cd examples
+
+Every example on this page runs there as it's shown. This one compares the two markets above.
+
+    $ stemplot compare dec08.txt
+    Market   Quotes  Lowest  Median  Highest
+    Kejetia       4      40      42       52
+    Makola        5      42      48       51
+
+    The median at Kejetia is 42 cedis per bucket.
+    At Makola it's 6 cedis per bucket higher than at Kejetia.
+
+There are six commands, and `stemplot COMMAND --help` lists the options of each.
 
 | Command | What it does |
 |-|-|
@@ -11,19 +43,22 @@ Build it with `stet build`, and copy tmp/main to a folder on your PATH as `stemp
 | `stemplot compare PLOT...` | pools the plots, and compares the markets' medians |
 | `stemplot trend PLOT...` | follows each market's median from week to week. `--csv` gives it for a spreadsheet |
 | `stemplot redraw PLOT...` | pools the plots, and draws them with a suitable number of rows |
-| `stemplot draw LIST` | draws a plot from lines of `market,price`, or just `price`. `--date 2026-12-08` dates it |
+| `stemplot draw LIST` | draws a plot from lines of `market,price`, or just `price` |
 
-If a market's name ends in a digit, begin a list with the heading `market,price`, since `Stall 1,250` has two readings. A name may be in quotation marks, which have to close on the same line, so a ditto mark is an error.
+A file named `-` is standard input, and no file is ever changed. The exit code is 1 for a faulty plot or a refusal, 2 for a bad option or an unreadable file, and 3 if output was lost.
 
-A file named `-` is standard input, and `stemplot COMMAND --help` lists the options. No file is ever changed. The exit code is 1 for a faulty plot or a refusal, 2 for a bad option or an unreadable file, and 3 if output was lost.
-
-## Examples
-Run these in examples/.
+## Checking a plot
+A stem with many leaves can be split over several rows. In slip.txt, row `2L` is for leaves 0 to 4, and `2H` is for 5 to 9.
 
     $ stemplot check week1.txt slip.txt
     week1.txt: 20 prices, and no mistakes found
     slip.txt:4: error: the 7 on the right is on the wrong row: this one holds leaves 0 to 4 of stem 2
     slip.txt:6: warning: reading outward on the right, 2 comes after 4: one of them may belong on another row
+
+No price is used from a plot that has an error. A plot that only has a warning is read as it's written.
+
+## Combining plots
+`compare` and `redraw` pool all the plots that you give them, and match the markets by name. Prices that are far from the rest are drawn in full, on the rows `LO` and `HI`.
 
     $ stemplot compare week1.txt week2.txt
     Market   Quotes  Lowest  Median  Highest
@@ -47,6 +82,8 @@ Run these in examples/.
               6 | 5H |
              95 | HI |
 
+A plot's *precision* is the step from one leaf to the next. week1.txt is in whole cedis and week3.txt is in tenths, so combining them would lose detail.
+
     $ stemplot redraw week1.txt week3.txt
     stemplot: the plots differ in precision. To accept this loss, add --precision 1
     Cutting week3.txt from steps of 0.1 to steps of 1 changes 5 of its 7 prices.
@@ -55,11 +92,32 @@ Run these in examples/.
 
 With `--precision 1` the plot is drawn, and that list goes beneath it as notes.
 
-`--market NAME`, or `-m NAME`, chooses a market. Spellings aren't guessed at, but a plot that lacks a chosen market, and has another that's left out, gets a line on standard error:
+`--market NAME`, or `-m NAME`, chooses a market. Spellings aren't guessed at, but a plot that lacks a chosen market, and has another that's left out, gets a line on standard error.
 
-    stemplot: w2.txt has no Makola. Left out: Makolla, Kejetia
+    $ stemplot compare week1.txt typo.txt -m Makola
+    stemplot: typo.txt has no Makola. Left out: Makolla, Kejetia
+    Market  Quotes  Lowest  Median  Highest
+    Makola      11      38      45       95
+
+    The median at Makola is 45 cedis per bucket.
+
+A redrawn plot is sorted, which would hide a digit that was out of order. So `redraw`, `compare` and `trend` turn each warning about a market that they show into a note, which this page calls a *doubt*. Later redraws keep all of a plot's notes, and `check` passes them.
+
+    $ stemplot redraw okra.txt
+    okra.txt:5: warning: reading outward on the right, 2 comes after 7: one of them may belong on another row
+    Date: 2026-12-08
+    Key: 4 | 5 = 45 cedis
+
+       | Makola
+    4L | 1 2
+    4H | 7
+    5L | 3 4
+
+    Note: okra.txt:5, Makola: 42 is written after 47, so one of them may belong on another row.
 
 ## Dates and trends
+`trend` follows each market's median through plots that have dates.
+
     $ stemplot trend dec08.txt dec17.txt jan05.txt
     Market   Week        Quotes  Median  Change  Percent
     Makola   2026-12-07       5      48
@@ -72,7 +130,7 @@ With `--precision 1` the plot is drawn, and that list goes beneath it as notes.
 
 A week runs from Monday to Sunday, and is named by its Monday. A market has a row for each week in which it has quotes, which pools that week's plots. Markets come in the order of `--market`, or else as the files first name them.
 
-Change is the exact difference from the market's previous row. Percent is that as a share of the earlier median, to one decimal, with halves going away from zero, or `n/a` if that median is 0. Options, units and notes work as in `compare`.
+Change is the exact difference from the market's previous row. Percent is that as a share of the earlier median, to one decimal, with halves going away from zero, or `n/a` if that median is 0. Options, precision, units and notes work as in `compare`.
 
 `trend` never guesses at a week. It refuses a plot that has chosen quotes, if a date of it is unknown, or its dates lie in several weeks.
 
@@ -82,6 +140,8 @@ Change is the exact difference from the market's previous row. Percent is that a
     stemplot: standard input and dec08.txt both have Makola on 2026-12-08, which would double its quotes
 
 ## A trend for a spreadsheet
+`trend --csv` writes the same table as CSV.
+
     $ stemplot trend --csv dec08.txt dec17.txt jan05.txt
     market,week,quotes,median,change,percent,unit,remarks
     Makola,2026-12-07,5,48,,,cedis per bucket,
@@ -93,10 +153,39 @@ Add `> tomatoes.csv` to save it. It has the table's rows, and nothing beneath th
 
 If a row has a price from digits that got a warning, the note about that goes under its `remarks`, even if the plot has been redrawn since. After those come the notes that list its cut prices, whether `--precision` cuts them now or an earlier `redraw` did. Other notes are left out. What `--precision` loses is also listed on standard error.
 
-    Makola,2027-01-04,3,44,-3.5,-7.4,cedis,"over 3 weeks; Cut in fine.txt, Makola: 44.8 to 44, 44.9 to 44 (2 times)."
+    $ stemplot trend --csv --precision 1 dec17.txt fine.txt
+    Cutting fine.txt from steps of 0.1 to steps of 1 changes 3 of its 3 prices.
+    fine.txt, Makola: 44.8 to 44, 44.9 to 44 (2 times)
+    market,week,quotes,median,change,percent,unit,remarks
+    Makola,2026-12-14,4,54,,,cedis per bucket,
+    Makola,2027-01-04,3,44,-10,-18.5,cedis per bucket,"over 3 weeks; Cut in fine.txt, Makola: 44.8 to 44, 44.9 to 44 (2 times)."
+
+## Drawing a plot from a list
+A *list* has a line for each quote, which is either `market,price` or just a price. `prices` makes a list from a plot, and `draw` makes a plot from a list.
+
+    $ cat list.csv
+    market,price
+    Makola,42
+    Makola,45
+    Makola,51
+
+    $ stemplot draw list.csv --unit cedis --date 2026-12-08
+    Date: 2026-12-08
+    Key: 4 | 5 = 45 cedis
+
+       | Makola
+    4t | 2
+    4f | 5
+    4s |
+    4. |
+    5* | 1
+
+These prices are close together, so each stem is split into five rows, with two digits to a row.
+
+If a market's name ends in a digit, begin a list with the heading `market,price`, since `Stall 1,250` has two readings. A name may be in quotation marks, which have to close on the same line, so a ditto mark is an error.
 
 ## Writing a plot
-A plot is a text file like the one drawn above. Its columns needn't line up, and a line that starts with `#` is a comment.
+A plot is a text file like those above. Its columns needn't line up, and a line that starts with `#` is a comment.
 
 - **The key** is required: `Key: 4 | 5 = 4.5 cedis`, or `Key: 2 | 4 | 5 means GH₵42 and GH₵45 per kg`. The words around the price are its unit. `Title:` and `Note:` lines are optional, and so is the heading that names the markets.
 - **Dates** are optional, and go on one line: `Date: 2026-12-08`, or several with commas between them. `unknown` may stand for a date, and no line means `unknown`.
@@ -105,10 +194,6 @@ A plot is a text file like the one drawn above. Its columns needn't line up, and
 - **Extremes** are written in full, on rows with `LO` or `HI` for a stem. A plot of one market can also say `HI: 95, 120`. Each is a further quote, so put a summary in a `Note:`. `LO` and `HI` may be in any case, but `Low` and `High` are errors.
 
 A digit that its split row can't hold is an error, and so is a row out of order, or an extreme that lies among its market's other prices. A digit out of order in its row is a warning. If you write digits as they're quoted, add the line `Order: unsorted`. A stray digit that happens to fit where it landed can't be caught.
-
-A redrawn plot is sorted, so `redraw`, `compare` and `trend` turn each warning about a market that they show into a note. Later redraws keep it like any other note, and `check` passes it.
-
-    Note: okra.txt:3, Makola: 42 is written after 47, so one of them may belong on another row.
 
 ## Limits
 - Finer prices are cut, never rounded.

@@ -1,0 +1,4 @@
+market,price
+Makola,42
+Makola,45
+Makola,51
