@@ -196,22 +196,36 @@ A plot is a text file like those above. Its columns needn't line up, and a line 
 A digit that its split row can't hold is an error, and so is a row out of order, or an extreme that lies among its market's other prices. A digit out of order in its row is a warning. If you write digits as they're quoted, add the line `Order: unsorted`. A stray digit that happens to fit where it landed can't be caught.
 
 ## Limits
-- Finer prices are cut, never rounded.
-- Plots of different precision are refused until `--precision` is given.
-- Quotes with no known date can still count twice, as in a copy of their plot, or a redrawn plot that's given with it.
-- All of a plot's dates count for all of its markets. If Makola's Tuesday and Kejetia's Thursday are redrawn as one plot, that's refused beside Makola's Thursday.
-- A list carries no precision, so a plot in steps of 10 needs `--precision 10` to come back from `prices` and `draw` as it was.
-- A list carries no dates, so give them to `draw` again with `--date`.
-- A list carries no notes either, so a doubt or a cut doesn't come back from `prices` and `draw`, or reach the CSV after that.
-- A list carries no unit. If you join two lists, `draw` pools them without a word, even cedis with pesewas, or whole cedis with tenths. Use `redraw` on the plots, which refuses both.
+
+### Reading a plot
 - A space ends an extreme, so `LO: 1 050` is two quotes, 1 and 50. Write `1050`.
 - A key has one scale. In `Key: 4 | 5 = 45 cedis at Ho and 4.5 cedis at Makola`, all that follows 45 is taken as the unit, and Makola's 4.2 is read as 42.
 - In a short plot with repeated, unmarked stems, a misplaced digit can pass `check`, if the rows then fit another split. Mark the rows to have it caught.
 - A plot doesn't show where it ends. One that's cut short after a row passes `check`, without its later prices or its notes.
+
+### Precision
+- Finer prices are cut, never rounded.
+- Plots of different precision are refused until `--precision` is given.
+
+### Dates
+- Quotes with no known date can still count twice, as in a copy of their plot, or a redrawn plot that's given with it.
+- All of a plot's dates count for all of its markets. If Makola's Tuesday and Kejetia's Thursday are redrawn as one plot, that's refused beside Makola's Thursday.
+
+### Titles
 - `compare` and `trend` neither check titles nor show them, so a week of Tomatoes and a week of Okra make one trend.
 - Titles are joined with `; `, and a joined title isn't taken apart again. So a plot that's added to each week can grow into `Tomatoes; Tomatoes after rain; Tomatoes`. `--title` replaces it.
+
+### The number of rows
 - Two markets that are far apart can be drawn with too few rows to show their shapes, since the empty rows between them count, even if they're drawn as `...`. `--split` gives more.
 - The number of rows that's aimed for is rounded down, so 12 quotes aim for 6 and not 6.93, and can get 5 rows where 8 would be nearer.
+
+### Lists
+- A list carries no precision, so a plot in steps of 10 needs `--precision 10` to come back from `prices` and `draw` as it was.
+- A list carries no dates, so give them to `draw` again with `--date`.
+- A list carries no notes either, so a doubt or a cut doesn't come back from `prices` and `draw`, or reach the CSV after that.
+- A list carries no unit. If you join two lists, `draw` pools them without a word, even cedis with pesewas, or whole cedis with tenths. Use `redraw` on the plots, which refuses both.
+
+### The CSV
 - `trend --csv` knows a redrawn plot's doubts and cuts by the words of their notes. If you add words to such a note, its remark can vanish without a warning, though the table still shows it. So put your own words in another `Note:`. If you rename a market by hand, give an unnamed plot a heading, or correct a price that was cut, change the note to match.
 - A note stays when `redraw --market` leaves out its market. If you then add new quotes for that market to the plot, the CSV puts the old doubt on their row, though they're sound. It does that with an old cut too, but only if a new quote equals one of the prices as they were cut.
 - CSV is plain UTF-8. If Excel garbles a sign such as ₵, import the file as UTF-8.
