@@ -231,66 +231,79 @@ A digit that its split row can't hold is an error, and so is a row out of order,
 - CSV is plain UTF-8. If Excel garbles a sign such as ₵, import the file as UTF-8.
 
 ## What's proved, and what's tested
-Each part says what's proved for every input, and then where that proof stops. The proofs cover the runs that finish, and don't rule out a crash.
+A rule that's *proved* has been shown by Stet's prover to hold for every input. One that's *only tested* has been tried on examples, or on generated inputs. The proofs cover the runs that finish, and don't rule out a crash.
 
-Some jobs are only tested, wherever they come up:
+In short, the proofs cover the middle of the work: turning a plot's digits into prices, finding digits on the wrong row, combining prices, taking medians, sorting quotes into weeks, and placing them on rows. The two ends, which take a file's text apart and print the answer, are mostly only tested.
+
+These jobs are only tested, wherever they come up:
 - deciding whether two names, or two units, are the same
 - printing reports and messages, and the words, figures and line numbers in notes and messages
 - reading and writing CSV, and writing a price or a date as text
 - the exit codes, and how each command passes on its files and options
 
-**Reading a plot**
-- Proved: each digit beside a stem becomes one leaf, read outward on the left. Each market gets one price for each leaf and each extreme on its own side, and no others.
-- Proved: a leaf's price is its stem and digit, scaled so that the key's example is true.
-- Proved: if no heading was found, every row of leaves that's read has as many bars as the key. Finding the heading, counting the key's bars, and holding `LO` and `HI` rows to the same rule are only tested.
-- Proved: a plot is refused just when an error was found in it. When several plots are loaded, none is skipped.
-- Only tested: taking a file apart into its key, dates, heading, rows, cells and extremes, and reading the key and the dates. That a correct plot is accepted is tested on generated plots in every notation.
+Each part below lists what's proved, and then says where that proof stops.
 
-**Reading a list**
-- Proved: a list that's accepted gives as many quotes as it has lines, apart from headings and empty ones.
-- Proved: its precision is the coarsest that holds every chosen price, up to steps of 1, or those of `--precision`. The other markets' prices play no part in that.
-- Only tested: that a market that's left out changes nothing else in the rows or key.
-- Only tested: finding the line breaks, telling which lines are headings or empty, reading each line's market and price, and that a correct list is accepted.
+### Reading a plot
+- Each digit beside a stem becomes one leaf, read outward on the left.
+- A leaf's price is its stem and digit, scaled so that the key's example is true.
+- Each market gets one price for each leaf and each extreme on its own side, and no others.
+- If no heading was found, every row of leaves that's read has as many bars as the key.
+- A plot is refused just when an error was found in it. When several plots are loaded, none is skipped.
 
-**Misplaced digits**
+**Only tested:** Taking a file apart into its key, dates, heading, rows, cells and extremes is only tested. So are reading the key and the dates, counting the key's bars, and holding `LO` and `HI` rows to that count. That a correct plot is accepted is tested on generated plots in every notation.
 
-A *doubt* is the record of a warning: two neighboring digits on a row that are out of order.
-- Proved: rows are split as their marks say, or are counted off in turn if they have none, or else the plot is refused. Of the readings that are tried, the one that misplaces the fewest digits is used.
-- Proved: every row is checked, with one error for each digit that it can't hold, and one if the row is out of order.
-- Proved: in a plot that's accepted, each price on a row is lower than all those on the rows below it, and no extreme lies among the prices on its market's rows.
-- Proved: a market has a doubt for each row where its digits are out of order, and for no other. A plot that says it's unsorted has none.
-- Only tested: which half or fifth each mark stands for, which reading is chosen on a tie, and that the warning is printed and names the same two digits as the doubt.
+### Misplaced digits
+- Rows are split as their marks say, or are counted off in turn if they have none, or else the plot is refused. Of the readings that are tried, the one that misplaces the fewest digits is used.
+- Every row is checked. It gets one error for each digit that it can't hold, and one if it's out of order.
+- In a plot that's accepted, each price on a row is lower than all those on the rows below it, and no extreme lies among the prices on its market's rows.
+- A market has a doubt for each row where its digits are out of order, and for no other. A plot that says it's unsorted has none.
 
-**Combining plots**
+**Only tested:** Tests check which half or fifth each mark stands for, and which reading is chosen on a tie. They also check that the warning is printed, and names the same two digits as the doubt.
 
+### Reading a list
+- A list that's accepted gives as many quotes as it has lines, apart from headings and empty ones.
+- Its precision is the coarsest that holds every chosen price, up to steps of 1, or those of `--precision`. The other markets' prices play no part in that.
+
+**Only tested:** Finding the line breaks, telling which lines are headings or empty, and reading each line's market and price are only tested. Tests also check that a correct list is accepted, and that a market that's left out changes nothing else in the rows or key.
+
+### Combining plots
 Two plots *clash* if they share a known date, and both have quotes from the same chosen market.
-- Proved: each chosen market gets all of its own quotes, as many times as they were quoted, and no others. No price changes unless `--precision` is given, and then it only loses its finer digits.
-- Proved: plots are combined just when no two of them clash, their units match, and their precisions agree. With `--precision`, that means none is coarser than the one you asked for. Without it, they must all be the same.
-- Proved: the result has the dates of the plots that give it a quote, including `unknown`, and no others. Each is there once, earliest first. A plot that would clash with one of those plots clashes with the result too.
-- Proved: the result keeps each plot's notes, and adds one for each doubt about a chosen market. It ends with a note for each plot that's cut, and an entry for every price that changes.
-- Proved: a line on what `--market` leaves out is made just when a plot lacks a chosen market, and has one that isn't chosen. It's passed on for printing before any plots are combined.
-- Proved: the prices, unit and notes that are drawn or compared are the ones that combining gave.
-- Only tested: that no unchanged price is listed as cut, the order of one plot's doubts, which clash is named, and noticing a file that's given twice.
+- Plots are combined just when no two of them clash, their units match, and their precisions agree. With `--precision`, that means none is coarser than the one you asked for. Without it, they must all be the same.
+- Each chosen market gets all of its own quotes, as many times as they were quoted, and no others.
+- No price changes unless `--precision` is given, and then it only loses its finer digits.
+- The result has the dates of the plots that give it a quote, including `unknown`, and no others. Each is there once, earliest first. A plot that would clash with one of those plots clashes with the result too.
+- The result keeps each plot's notes, and adds one for each doubt about a chosen market. It ends with a note for each plot that's cut, and an entry for every price that changes.
+- A line on what `--market` leaves out is made just when a plot lacks a chosen market, and has one that isn't chosen. It's passed on for printing before any plots are combined.
+- The prices, unit and notes that are drawn or compared are the ones that combining gave.
 
-**Drawing**
-- Proved: the layout puts each quote in exactly one place on its own market's side, either on a row that can hold it or among the extremes, and adds none. Its rows go upward.
-- Checked on every run, and not proved: before the text is printed, it's read back. It has to give the same markets, prices, precision, unit, title, dates and notes, with no error or warning.
-- Only tested: that a person would read the text as the program does, by a test that has its own reader; and choosing the number of rows, the extremes and the gaps.
+**Only tested:** Tests check that no unchanged price is listed as cut, and that a file that's given twice is noticed. They also check the order of one plot's doubts, and which clash is named.
 
-**Medians**
-- Proved: a market's median is its middle price, or exactly halfway between the middle two. At least half of its quotes are at or below it, and at least half at or above it.
-- Only tested: ranking the markets, and the differences between them.
+### Drawing
+- The layout puts each quote in exactly one place on its own market's side, and adds none. That place is either a row that can hold it, or among the extremes.
+- The layout's rows go upward.
 
-**Trends**
-- Proved: each chosen quote is sorted into exactly one week of its own market: the Monday to Sunday that all of its plot's dates lie in. A week has no other prices, and a market's weeks go earliest first.
-- Proved: sorting into weeks is refused just when a plot with chosen quotes has an unknown date, or covers several weeks.
-- Proved: a percent is rounded to the nearest tenth, with halves going away from zero. There's none just when the earlier median is 0.
-- Only tested: turning those weeks into rows, which means taking each week's median in the proved way, choosing which two to compare, and giving the change, the signs and "over N weeks". So are the order of the markets, that no week is empty, and which refusal is given.
+**Checked on every run, and not proved:** Before the text is printed, it's read back. It has to give the same markets, prices, precision, unit, title, dates and notes, with no error or warning.
 
-**A trend as CSV**
-- Proved: it's made from the same weeks as the table.
-- Only tested: that its rows and figures are the table's, that every line has the heading's eight cells, and that text is quoted and can't run as a formula.
-- Partly proved: that a doubt or a cut reaches its row's `remarks`. Each one that's found is proved to be filed under its market and week, and every price that `--precision` cuts in that run is found. Finding doubts and cuts among a redrawn plot's notes, printing them on the right rows and in order, and giving other rows none, are only tested.
-- Only tested: listing what `--precision` loses on standard error.
+**Only tested:** A test with its own reader checks that a person would read the text as the program does. Choosing the number of rows, the extremes and the gaps is only tested too.
 
-`redraw`, `compare` and `trend` are also tested from end to end against a simple model, and the built program is run on 200,000 quotes and on 10,400 plots.
+### Medians
+- A market's median is its middle price, or exactly halfway between the middle two.
+- At least half of its quotes are at or below it, and at least half are at or above it.
+
+**Only tested:** Tests check the ranking of the markets, and the differences between them.
+
+### Trends
+- Each chosen quote is sorted into exactly one week of its own market, which is the Monday to Sunday that all of its plot's dates lie in. A week has no other prices, and a market's weeks go earliest first.
+- Sorting into weeks is refused just when a plot with chosen quotes has an unknown date, or covers several weeks.
+- A percent is rounded to the nearest tenth, with halves going away from zero. There's none just when the earlier median is 0.
+
+**Only tested:** Turning those weeks into rows is only tested. That means taking each week's median in the proved way, choosing which two to compare, and giving the change, the signs and "over N weeks". Tests also check the order of the markets, that no week is empty, and which refusal is given.
+
+### A trend as CSV
+- The CSV is made from the same weeks as the table.
+- Each doubt or cut that's found is filed under its own market and week. Every price that `--precision` cuts in that run is found.
+
+**Only tested:** Finding doubts and cuts among a redrawn plot's notes is only tested. So are printing the remarks on the right rows and in order, giving other rows none, and listing what `--precision` loses on standard error. Tests also check that the rows and figures are the table's, that every line has the heading's eight cells, and that text is quoted and can't run as a formula.
+
+### Running the proofs and tests
+`stet prove` checks the proofs, and `stet test --scripts` runs the tests. Each module's tests are beside it in src/. Those in src/commands/ run whole commands, and compare `redraw`, `compare` and `trend` with a simple model in src/models/. The scripts in test/ run the built program on 200,000 quotes, on 10,400 plots, and on this page's examples.
