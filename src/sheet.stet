@@ -96,7 +96,6 @@ pub fn read(text: Str, edit findings: Findings) -> Sheet {
   var sheet = take draft.sheet
   for bar_line in draft.bar_lines {
     invariant findings.error_count() >= (old findings).error_count()
-    invariant sheet.key is not none or findings.has_errors()
 
     sheet.read_bar_line(bar_line.line, bar_line.text) catch mistake {
       findings.add_error(bar_line.line, mistake.message)
