@@ -173,8 +173,8 @@ fn Draft.read_setting(edit self, setting: Setting, value: Str) {
 // A line that has been split at its bars. It has a cell for each bar, and so for each market.
 type Columns { center: Str, cells: List<Str>, end: End? } where 1 <= cells.size <= 2
 
-// A line's own faults are found here, before it's compared with the key or the heading. So
-// `95 | High |` gets the advice on `High`, however many bars the plot's rows need.
+// Too many bars, `Low` and `High` are refused here, before the line is compared with the key or the
+// heading. So `95 | High |` gets the advice on `High`, however many bars the plot's rows need.
 fn split_columns(text: Str) -> Columns {
   var cells = text.split('|').map(cell => cell.trim())
   if cells.size > 3 {

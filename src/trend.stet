@@ -17,7 +17,7 @@ pub data Row {
   count: Int,
   median: Median,
   change: Change? = none,  // since the market's previous row, if it has one
-  weeks_apart: Int = 0,    // likewise
+  weeks_apart: Int = 0,    // from that row's week to this one
 }
 
 pub fn rows(markets: [Series]) -> List<Row> {
@@ -70,7 +70,7 @@ pub fn Change.percent(self) -> Text? {
   "{if @amount < 0 { "-" } else { "" }}{tenths / 10}.{tenths % 10}"
 }
 
-// It's empty unless the market's previous row is from before the week before.
+// Says how many weeks the change covers, if that's more than one.
 pub fn Row.span(self) -> Text {
   if @weeks_apart > 1 { "over {@weeks_apart} weeks" } else { "" }
 }
